@@ -1,0 +1,176 @@
+// A season in progress: twelve mornings, with three tasks in each.
+import ./finds { Find, is_on_old_line, season }
+import ./land { Boundary, Dike, Edge, Household, bank_edge }
+import ./survey { Survey }
+import ./village { Seed, Village }
+
+pub const last_morning = 12
+pub const tasks_a_morning = 3
+
+pub type Morning = Int where 1 <= it <= last_morning
+
+pub type Task =
+  | hear(Household)
+  | challenge(Household)
+  | measure(Boundary)
+  | sound_river
+  | stake(boundary: Boundary, dike: Dike, knot: Int)
+
+pub type Move = work(Task) | wait | seal
+
+// What came of a move.
+pub type Event =
+  | dawned
+  | heard(Household)
+  | confessed(Household)
+  | insulted(Household)
+  | measured(Boundary)
+  | sounded_river
+  | staked(boundary: Boundary, dike: Dike, knot: Int, was_moved: Bool)
+
+pub data Entry { morning: Morning, event: Event }
+
+pub type Refusal =
+  | season_over
+  | too_hot
+  | already_done
+  | not_heard
+  | nothing_to_measure
+  | too_close(Edge)
+
+pub type Game {
+  pub readonly village: Village,
+  pub readonly survey: Survey,
+  pub readonly morning: Morning = 1,
+  pub readonly tasks_left: Int = tasks_a_morning,
+  pub readonly is_over: Bool = false,
+  pub readonly daybook: List<Entry> = [Entry { morning: 1, event: :dawned }],
+  all_finds: List<Find>,
+}
+  claim 0 <= @tasks_left <= tasks_a_morning
+  claim @survey.bank() == @village.bank
+  claim every find in @all_finds { is_on_old_line(find, @village) }
+
+pub fn Game.new(seed: Seed) -> Game {
+  village = Village(seed)
+  Game { survey: Survey(village.bank), all_finds: season(seed, village), village }
+}
+
+// Why the move can't be made now, or none if it can.
+pub fn Game.refusal(self, move: Move) -> Refusal? {
+  if @is_over { return :season_over }
+  :work(task) = move else return none
+  if @objection(task) is some(refusal) { return refusal }
+  if @tasks_left == 0 { :too_hot } else { none }
+}
+
+fn Game.objection(self, task: Task) -> Refusal? {
+  match task {
+    :hear(household) if @has_heard(household) => :already_done
+    :challenge(household) if not @has_heard(household) => :not_heard
+    :challenge(household) if @has_challenged(household) => :already_done
+    :measure(boundary) if @finds_on(boundary).all(find => @is_measured(find)) => :nothing_to_measure
+    :sound_river if @knows_of_loss() => :already_done
+    :stake(boundary, dike, knot) if @survey.stake(boundary, dike) == knot => :already_done
+    :stake(boundary, dike, knot) => :too_close(try @survey.obstacle(boundary, dike, knot))
+    else => none
+  }
+}
+
+// Makes the move, unless it's refused.
+pub fn Game.play(edit self, move: Move) {
+  // Nothing that the player does changes the truth, or what the mud will show.
+  claim identical(@village, old @village) and identical(@all_finds, old @all_finds)
+  claim if old @is_over or old @refusal(move) is not none { identical(self, old self) }
+
+  // A stake is where it was last driven, and nothing else ever moves one.
+  claim every boundary: Boundary {
+    every dike: Dike {
+      if old @refusal(move) is none
+          and move is :work(:stake(driven, side, knot))
+          and (driven, side) == (boundary, dike) {
+        @survey.stake(boundary, dike) == knot
+      } else {
+        @survey.stake(boundary, dike) == old @survey.stake(boundary, dike)
+      }
+    }
+  }
+
+  if @refusal(move) is not none { return }
+  match move {
+    :work(task) => {
+      @daybook.push(Entry { morning: @morning, event: @outcome(task) })
+      if task is :stake(boundary, dike, knot) { @survey.drive(boundary, dike, knot) }
+      @tasks_left -= 1
+    }
+    :wait if @morning < last_morning => {
+      @morning += 1
+      @tasks_left = tasks_a_morning
+      @daybook.push(Entry { morning: @morning, event: :dawned })
+    }
+    :wait | :seal => @is_over = true
+  }
+}
+
+fn Game.outcome(self, task: Task) -> Event {
+  match task {
+    :hear(household) => :heard(household)
+    :challenge(household) if household == @village.liar() => :confessed(household)
+    :challenge(household) => :insulted(household)
+    :measure(boundary) => :measured(boundary)
+    :sound_river => :sounded_river
+    :stake(boundary, dike, knot) =>
+      :staked(boundary, dike, knot, @survey.stake(boundary, dike) is not none)
+  }
+}
+
+pub fn replay(seed: Seed, moves: [Move]) -> Game {
+  var game = Game(seed)
+  for move in moves { game.play(move) }
+  game
+}
+
+pub fn Game.has_happened(self, event: Event) -> Bool { @daybook.any(entry => entry.event == event) }
+
+pub fn Game.has_heard(self, household: Household) -> Bool { @has_happened(:heard(household)) }
+
+pub fn Game.has_challenged(self, household: Household) -> Bool {
+  @has_happened(:confessed(household)) or @has_happened(:insulted(household))
+}
+
+// The finds so far, in the order that they were made. Sounding the river brings one forward.
+pub fn Game.finds(self) -> List<Find> {
+  claim every find in result { is_on_old_line(find, @village) }
+
+  sounding = @daybook.first_where(entry => entry.event == :sounded_river)
+  var found = List<Find>()
+  for find in @all_finds {
+    if find.specimen.edge == bank_edge and sounding is some(entry) {
+      found.push(Find { ..find, morning: entry.morning })
+    } else if find.morning <= @morning {
+      found.push(find)
+    }
+  }
+
+  found.sorted_by(find => find.morning)
+}
+
+pub fn Game.finds_on(self, boundary: Boundary) -> List<Find> {
+  @finds().filter(find => find.specimen.edge == boundary.edge)
+}
+
+pub fn Game.knows_of_loss(self) -> Bool { @finds().any(find => find.specimen.edge == bank_edge) }
+
+// Measuring a boundary takes in every sign that's showing on it at the time.
+pub fn Game.is_measured(self, find: Find) -> Bool {
+  @daybook.any(entry => {
+    entry.morning >= find.morning
+      and entry.event is :measured(boundary)
+      and boundary.edge == find.specimen.edge
+  })
+}
+
+// Two measured points fix a straight line.
+pub fn Game.is_proved(self, boundary: Boundary) -> Bool {
+  @finds_on(boundary).count(find => @is_measured(find)) == 2
+}
