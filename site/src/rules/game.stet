@@ -2,6 +2,7 @@
 import ./finds { Find, is_on_old_line, season }
 import ./land { Boundary, Dike, Edge, Household, bank_edge }
 import ./survey { Survey }
+import ./trust { will_share }
 import ./village { Seed, Village }
 
 pub const last_morning = 12
@@ -12,6 +13,7 @@ pub type Morning = Int where 1 <= it <= last_morning
 pub type Task =
   | hear(Household)
   | challenge(Household)
+  | ask_to_share(Household)
   | measure(Boundary)
   | sound_river
   | stake(boundary: Boundary, dike: Dike, knot: Int)
@@ -24,6 +26,8 @@ pub type Event =
   | heard(Household)
   | confessed(Household)
   | insulted(Household)
+  | agreed(Household)
+  | declined(Household)
   | measured(Boundary)
   | sounded_river
   | staked(boundary: Boundary, dike: Dike, knot: Int, was_moved: Bool)
@@ -35,6 +39,7 @@ pub type Refusal =
   | too_hot
   | already_done
   | not_heard
+  | loss_unknown
   | nothing_to_measure
   | too_close(Edge)
 
@@ -69,6 +74,9 @@ fn Game.objection(self, task: Task) -> Refusal? {
     :hear(household) if @has_heard(household) => :already_done
     :challenge(household) if not @has_heard(household) => :not_heard
     :challenge(household) if @has_challenged(household) => :already_done
+    :ask_to_share(_) if not @knows_of_loss() => :loss_unknown
+    :ask_to_share(household) if not @has_heard(household) => :not_heard
+    :ask_to_share(household) if @has_agreed(household) => :already_done
     :measure(boundary) if @finds_on(boundary).all(find => @is_measured(find)) => :nothing_to_measure
     :sound_river if @knows_of_loss() => :already_done
     :stake(boundary, dike, knot) if @survey.stake(boundary, dike) == knot => :already_done
@@ -117,6 +125,8 @@ fn Game.outcome(self, task: Task) -> Event {
     :hear(household) => :heard(household)
     :challenge(household) if household == @village.liar() => :confessed(household)
     :challenge(household) => :insulted(household)
+    :ask_to_share(household) if will_share(self, household) => :agreed(household)
+    :ask_to_share(household) => :declined(household)
     :measure(boundary) => :measured(boundary)
     :sound_river => :sounded_river
     :stake(boundary, dike, knot) =>
@@ -133,6 +143,8 @@ pub fn replay(seed: Seed, moves: [Move]) -> Game {
 pub fn Game.has_happened(self, event: Event) -> Bool { @daybook.any(entry => entry.event == event) }
 
 pub fn Game.has_heard(self, household: Household) -> Bool { @has_happened(:heard(household)) }
+
+pub fn Game.has_agreed(self, household: Household) -> Bool { @has_happened(:agreed(household)) }
 
 pub fn Game.has_challenged(self, household: Household) -> Bool {
   @has_happened(:confessed(household)) or @has_happened(:insulted(household))

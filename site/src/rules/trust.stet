@@ -1,0 +1,78 @@
+// What each household expects, and what it thinks of the surveyor.
+import ./game { Game }
+import ./land { Edge, Household, Line, beds_between }
+
+// A household with this much trust will give up land when it's asked to.
+pub const willing_trust = 60
+
+pub table Cause | label: Str {
+  office        | "You carry the rope"
+  hearing       | "You listened"
+  proof         | "You proved their old lines"
+  exposure      | "You exposed their lie"
+  vindication   | "You caught the lie against them"
+  insult        | "You wrongly called them a liar"
+  upheaval      | "You pulled up their stakes"
+  plot          | "Their plot, against what they expect"
+  neglect       | "You left them no plot"
+}
+
+pub data Reason { key cause: Cause, points: Int }
+
+pub fn trust(game: Game, household: Household) -> Int {
+  claim 0 <= result <= 100
+
+  reasons(game, household).sum(reason => reason.points).clamp(0, 100)
+}
+
+pub fn reasons(game: Game, household: Household) -> List<Reason> {
+  all = Cause.all.map(cause => Reason { cause, points: points(game, household, cause) })
+  all.filter(reason => reason.points != 0)
+}
+
+fn points(game: Game, household: Household, cause: Cause) -> Int {
+  lie = game.village.lie
+  match cause {
+    :office => 45
+    :hearing if game.has_heard(household) => 10
+    :proof => 5 * household.boundaries().count(boundary => game.is_proved(boundary))
+    :exposure if game.has_happened(:confessed(household)) => -10
+    :vindication if household == lie.riverward and game.has_happened(:confessed(lie.inland)) => 10
+    :insult if game.has_happened(:insulted(household)) => -25
+    :upheaval => -2 * stakes_moved(game, household)
+    :plot if game.survey.has_plot(household) => {
+      surplus = game.survey.beds(household) - expected_beds(game, household)
+      (15 + 5 * surplus).clamp(-40, 25)
+    }
+    :neglect if game.is_over and not game.survey.has_plot(household) => -45
+    else => 0
+  }
+}
+
+fn stakes_moved(game: Game, household: Household) -> Int {
+  game.daybook.count(
+    entry => entry.event is :staked(boundary, _, _, true) and boundary.borders(household)
+  )
+}
+
+// A household expects what it remembers, less what has been disproved and what it has given up.
+pub fn expected_beds(game: Game, household: Household) -> Int {
+  inland = believed_line(game, household, household.inland_edge)
+  riverward = believed_line(game, household, household.river_edge)
+  given_up = if game.has_agreed(household) { game.village.share_of_loss(household) } else { 0 }
+  beds_between(inland, riverward) - given_up
+}
+
+fn believed_line(game: Game, household: Household, edge: Edge) -> Line {
+  is_proved =
+    household.boundaries().any(boundary => boundary.edge == edge and game.is_proved(boundary))
+  is_confessed = edge == household.river_edge and game.has_happened(:confessed(household))
+  if is_proved or is_confessed { return game.village.old_lines[edge] }
+  game.village.memory(household, edge)
+}
+
+// Merit only gains by sharing. A liar won't hear of it until caught, and then can hardly refuse.
+pub fn will_share(game: Game, household: Household) -> Bool {
+  if household == game.village.liar() { return game.has_happened(:confessed(household)) }
+  household == :merit or trust(game, household) >= willing_trust
+}

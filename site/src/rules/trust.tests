@@ -1,0 +1,48 @@
+import ./game { Move, replay }
+import ./plays { stakes, waits }
+
+test "proving a line brings both neighbors' hopes down to it" {
+  var game = replay(1, waits(3))
+  expect (expected_beds(game, :ipuy), expected_beds(game, :nakht)) == (23, 30)
+  game.play(:work(:measure(:hedge)))
+  expect (expected_beds(game, :ipuy), expected_beds(game, :nakht)) == (19, 25)
+}
+
+test "the true line is resented until it's proved" {
+  var game = replay(1, stakes(:hedge, 10, 9) + waits(3))
+  expect trust(game, :ipuy) == 45 - 5
+  game.play(:work(:measure(:hedge)))
+  expect trust(game, :ipuy) == 45 + 5 + 15
+}
+
+test "a challenge wounds the honest, and pleases the liar's victim" {
+  game = replay(1, [
+    :work(:hear(:merit)), :work(:challenge(:merit)), :wait,
+    :work(:hear(:kawit)), :work(:challenge(:kawit)),
+  ])
+
+  expect Household.all.map(household => trust(game, household)) == [45, 45, 45, 45, 45, 40]
+  expect expected_beds(game, :kawit) == 29
+}
+
+test "moving a stake annoys the two neighbors, and nobody else" {
+  game = replay(1, [:work(:stake(:path, :north, 20)), :work(:stake(:path, :north, 21))])
+  expect Household.all.map(household => trust(game, household)) == [45, 43, 43, 45, 45, 45]
+}
+
+test "a household refuses to share until it trusts you, and may be asked again" {
+  ask = Move.work(:ask_to_share(:ipuy))
+  var game = replay(1, [:work(:hear(:ipuy))])
+  expect game.refusal(ask) == :loss_unknown
+  for move in [Move.work(:sound_river), ask] { game.play(move) }
+  expect game.has_happened(:declined(:ipuy)) and expected_beds(game, :ipuy) == 23
+  for move in waits(3) + [:work(:measure(:hedge)), ask] { game.play(move) }
+  expect expected_beds(game, :ipuy) == 16 and game.refusal(ask) == :already_done
+}
+
+test "the liar shares only once caught" {
+  var game = replay(1, waits(7) + [:work(:hear(:kawit)), :work(:measure(:ditch))])
+  expect trust(game, :kawit) == willing_trust and not will_share(game, :kawit)
+  game.play(:work(:challenge(:kawit)))
+  expect will_share(game, :kawit)
+}
