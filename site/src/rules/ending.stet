@@ -1,0 +1,92 @@
+// How the story ends. It sees only the truth and the stakes, so nothing else can sway it.
+import ./land { Boundary, Dike, Household }
+import ./survey { Survey }
+import ./village { Village }
+
+// A gain of this many beds is too large to be a slip of the rope.
+const windfall = 5
+
+// A household may bear this many beds beyond its share before the loss stops counting as shared.
+const tolerable_burden = 3
+
+pub type Ending =
+  | unsown
+  | old_lines
+  | lie_rewarded(Household)
+  | favorite(Household)
+  | shared
+  | liar_pays(Household)
+  | widow_pays
+  | scapegoat(Household)
+
+// The beds that a household has lost since last year. It's negative if they've gained.
+pub fn loss(village: Village, survey: Survey, household: Household) -> Int {
+  village.old_beds(household) - survey.beds(household)
+}
+
+fn burden(village: Village, survey: Survey, household: Household) -> Int {
+  loss(village, survey, household) - village.share_of_loss(household)
+}
+
+pub fn ending(village: Village, survey: Survey) -> Ending {
+  claim (result == :unsown) == not survey.is_complete()
+
+  // What each ending says of the stakes is so.
+  claim if result == :old_lines {
+    every boundary: Boundary {
+      every dike: Dike {
+        survey.stake(boundary, dike) is some(knot)
+          and -1 <= knot - village.old_lines[boundary.edge].at(dike) <= 1
+      }
+    }
+  }
+
+  claim if result is :lie_rewarded(who) | :favorite(who) {
+    survey.beds(who) >= village.old_beds(who) + 5
+      and (who == village.liar()) == (result is :lie_rewarded(_))
+  }
+
+  claim if result == :shared {
+    every who: Household {
+      survey.beds(who) >= village.old_beds(who) - village.share_of_loss(who) - 3
+    }
+  }
+
+  claim if result is :liar_pays(who) | :scapegoat(who) {
+    burden(village, survey, who) > 3 and (who == village.liar()) == (result is :liar_pays(_))
+  }
+
+  claim if result == :widow_pays { burden(village, survey, :merit) > 3 }
+
+  if not survey.is_complete() { return :unsown }
+  if Boundary.all.all(boundary => is_restored(village, survey, boundary)) { return :old_lines }
+
+  luckiest = Household.all.min_by(who => loss(village, survey, who)) else panic("there are six")
+  if loss(village, survey, luckiest) <= -windfall {
+    return if luckiest == village.liar() { :lie_rewarded(luckiest) } else { :favorite(luckiest) }
+  }
+
+  bearer = Household.all.max_by(who => burden(village, survey, who)) else panic("there are six")
+  if burden(village, survey, bearer) <= tolerable_burden { return :shared }
+  if bearer == village.liar() { return :liar_pays(bearer) }
+  if bearer == :merit { :widow_pays } else { :scapegoat(bearer) }
+}
+
+// Whether both stakes are within a knot of where the old ones stood.
+fn is_restored(village: Village, survey: Survey, boundary: Boundary) -> Bool {
+  staked = survey.line(boundary.edge) else return false
+  truth = village.old_lines[boundary.edge]
+  (staked.north - truth.north).abs() <= 1 and (staked.south - truth.south).abs() <= 1
+}
+
+// The households that told no lie, and have less than they had.
+pub fn honest_losers(village: Village, survey: Survey) -> List<Household> {
+  claim every who: Household {
+    result.has(who) == (who != village.liar() and survey.beds(who) < village.old_beds(who))
+  }
+
+  // Wherever the stakes go, someone honest must get less.
+  claim if survey.bank() == village.bank { not result.is_empty() }
+
+  Household.all.filter(who => who != village.liar() and loss(village, survey, who) > 0)
+}

@@ -1,0 +1,27 @@
+import ./game { replay }
+import ./plays { line_a_day, old_knots }
+
+fn ending_of(knots: [(Int, Int)]) -> Ending {
+  game = replay(1, line_a_day(knots))
+  ending(game.village, game.survey)
+}
+
+test "each ending can be reached by its stakes" {
+  expect ending_of(old_knots[..4]) == :unsown
+  expect ending_of(old_knots) == :old_lines
+  expect ending_of([(8, 8), (18, 17), (27, 25), (36, 38), (48, 47)]) == :shared
+  expect ending_of([(10, 9), (21, 20), (32, 29), (42, 43), (59, 57)]) == :lie_rewarded(:kawit)
+  expect ending_of([(13, 11), (21, 20), (32, 29), (42, 43), (56, 54)]) == :favorite(:ipuy)
+  expect ending_of([(10, 9), (21, 20), (32, 29), (42, 43), (47, 48)]) == :liar_pays(:kawit)
+  expect ending_of([(12, 9), (21, 20), (32, 29), (42, 43), (56, 54)]) == :widow_pays
+  expect ending_of([(10, 9), (21, 20), (32, 29), (37, 34), (49, 46)]) == :scapegoat(:userhat)
+}
+
+test "a knot's error still counts as the old line" {
+  expect ending_of([(11, 10), (20, 19), (33, 30), (42, 43), (55, 53)]) == :old_lines
+}
+
+test "cutting the liar to the bone still leaves Merit short" {
+  game = replay(1, line_a_day([(10, 9), (21, 20), (32, 29), (42, 43), (47, 48)]))
+  expect game.survey.beds(:kawit) == 10 and honest_losers(game.village, game.survey) == [:merit]
+}
