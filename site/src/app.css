@@ -1,0 +1,24 @@
+main {
+  display: grid;
+  grid-template:
+    "title title calendar" auto
+    "plates map desk" 1fr
+    / minmax(11rem, 1fr) minmax(0, max(28rem, (100vh - 8.6rem) * 8 / 9)) minmax(31rem, 2.1fr);
+  gap: 0.7rem 1.3rem;
+  align-items: start;
+  max-width: 112rem;
+  margin: 0 auto;
+  padding: 0.7rem 1.3rem 1rem;
+}
+
+.map { grid-area: map; position: sticky; top: 0.7rem }
+.frame { border: 2px solid var(--ink); box-shadow: 0 3px 14px #4a2f1240 }
+
+@media (width < 1100px) {
+  main { grid-template: "title title" "calendar calendar" "map desk" "plates desk" 1fr / minmax(0, 1fr) minmax(0, 1fr) }
+  .map { position: static }
+}
+
+@media (width < 800px) {
+  main { grid-template: "title" "calendar" "map" "desk" "plates" / minmax(0, 1fr); padding-inline: 0.7rem }
+}

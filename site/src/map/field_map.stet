@@ -1,0 +1,16 @@
+// The map, layer by layer.
+import ../season
+import ./layout { height, width }
+import ./mud { Mud }
+import ./scenery { Desert, River, Shore }
+
+pub view FieldMap() {
+  live game = season.now
+
+  <svg id="map" viewBox="0 0 {width} {height}" role="img" aria-label="Map of the six fields">
+    <River/>
+    <Mud bank={@game.village.bank} morning={@game.morning}/>
+    <Shore bank={@game.village.bank}/>
+    <Desert/>
+  </svg>
+}
