@@ -47,6 +47,13 @@ body::before {
     repeating-linear-gradient(90deg, var(--nile) 0 30px, var(--ochre) 0 60px, var(--reed) 0 90px, var(--gold) 0 120px);
 }
 
+button:where(:not(.primary, .plain, .ghost, .link, .danger, [role=tab], th *)) {
+  background: var(--sheet);
+  border: 1px solid var(--faded);
+
+  &:hover:enabled { background: #f6e2ae }
+}
+
 @media (prefers-reduced-motion: reduce) {
   * { animation: none !important; transition: none !important }
 }

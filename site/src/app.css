@@ -8,6 +8,7 @@ main {
   align-items: start;
   max-width: 112rem;
   margin: 0 auto;
+  background: none;
   padding: 0.7rem 1.3rem 1rem;
 }
 

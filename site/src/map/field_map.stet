@@ -1,5 +1,6 @@
 // The map, layer by layer.
 import ../season
+import ./evidence { Sign }
 import ./layout { height, width }
 import ./mud { Mud }
 import ./scenery { Desert, River, Shore }
@@ -12,5 +13,6 @@ pub view FieldMap() {
     <Mud bank={@game.village.bank} morning={@game.morning}/>
     <Shore bank={@game.village.bank}/>
     <Desert/>
+    for find in @game.finds() { <Sign find={find}/> }
   </svg>
 }
