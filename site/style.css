@@ -47,6 +47,16 @@ body::before {
     repeating-linear-gradient(90deg, var(--nile) 0 30px, var(--ochre) 0 60px, var(--reed) 0 90px, var(--gold) 0 120px);
 }
 
+h2 {
+  margin-bottom: 0.3rem;
+  font-size: 1.1rem;
+  font-variant: small-caps;
+  letter-spacing: 0.05em;
+  color: var(--ochre);
+
+  small { margin-left: 0.3rem; font: italic 0.9rem var(--font-sans); letter-spacing: 0; color: var(--faded) }
+}
+
 button:where(:not(.primary, .plain, .ghost, .link, .danger, [role=tab], th *)) {
   background: var(--sheet);
   border: 1px solid var(--faded);
