@@ -13,6 +13,7 @@ main {
 }
 
 .map { grid-area: map; position: sticky; top: 0.7rem }
+.desk { grid-area: desk; display: grid; grid-template-columns: minmax(0, 1fr); gap: 0.6rem }
 .frame { border: 2px solid var(--ink); box-shadow: 0 3px 14px #4a2f1240 }
 
 @media (width < 1100px) {

@@ -1,6 +1,8 @@
 // The map, layer by layer.
+import ../rules/land { Household }
 import ../season
 import ./evidence { Sign }
+import ./holdings { Holder }
 import ./layout { height, width }
 import ./mud { Mud }
 import ./scenery { Desert, River, Shore }
@@ -13,6 +15,7 @@ pub view FieldMap() {
     <Mud bank={@game.village.bank} morning={@game.morning}/>
     <Shore bank={@game.village.bank}/>
     <Desert/>
+    for household in Household.all { <Holder household={household}/> }
     for find in @game.finds() { <Sign find={find}/> }
   </svg>
 }

@@ -1,0 +1,102 @@
+// Nebet's daybook. She painted birds on tomb walls for thirty years, and prefers them moving.
+import ../rules/finds { Find }
+import ../rules/game { Entry, Event, Game, Morning, last_morning }
+import ../rules/land { Boundary, Household, bank_edge }
+import ./families { family }
+import ./specimens { label }
+
+const dawns: [Text; last_morning] = [
+  "The water has gone, and taken every stake with it. I am Nebet. You carry the rope, and I draw"
+    + " what comes up. Go and hear what these people remember, and then we shall ask the mud.",
+  "Mist, and the whole plain shining like a wet hippopotamus. Five households have sent us"
+    + " breakfast. Merit has none to send.",
+  "A child can cross the high ground now without losing a sandal. Ipuy has been out twice to feel"
+    + " the soil.",
+  "North wind. This is the last soft morning on Ipuy's field. After it the crust comes down the"
+    + " slope, a field a day.",
+  "The first cracks, up by the desert. The seed barley is sprouting in its baskets, and so are"
+    + " tempers.",
+  "Half our mornings are nearly gone. Merit was at the water's edge before dawn, looking at"
+    + " nothing that I could see.",
+  "Cranes going over, very high. They have no boundaries, and quarrel all the same.",
+  "The river fell a full cubit in the night. The next village has finished sowing, and has come to"
+    + " watch.",
+  "The high ground rings underfoot. Even the riverside has only today before it crusts.",
+  "My ink dries on the brush. The mud has said all that it's going to, and the rest is up to you.",
+  "Nobody sent breakfast.",
+  "The scribe's boat is in sight. Any field that lacks a stake tonight will grow nothing this"
+    + " year.",
+]
+
+// Something that a household said to the surveyor.
+pub data Speech { speaker: Household, words: Text }
+
+pub fn speech(event: Event) -> Speech? {
+  match event {
+    :heard(speaker) => Speech { speaker, words: family(speaker).testimony }
+    :confessed(speaker) => Speech { speaker, words: family(speaker).confession }
+    :insulted(speaker) => Speech { speaker, words: family(speaker).outrage }
+    :agreed(speaker) => Speech { speaker, words: family(speaker).consent }
+    :declined(speaker) => Speech { speaker, words: family(speaker).refusal }
+    else => none
+  }
+}
+
+pub fn remark(game: Game, entry: Entry) -> Text {
+  match entry.event {
+    :dawned => dawn(game, entry.morning)
+    :heard(who) => family(who).aside
+    :confessed(who) => "So it was {who.title}. I have never yet dug up a lie without finding"
+      + " something alive at the root of it."
+    :insulted(who) =>
+      "{who.title} was not lying, only remembering. I studied a beetle until it was over."
+    :agreed(who) => "{who.title} will accept {beds(game.village.share_of_loss(who))} less. It's"
+      + " only words until your stakes say so."
+    :declined(who) => "{who.title} says no. People refuse when they don't trust the rope, or when"
+      + " they have something to hide from it."
+    :measured(boundary) => measuring(game, boundary, entry.morning)
+    :sounded_river => "You waded out with the rope until you walked into a tree. {the_loss(game)}"
+    :staked(boundary, dike, knot, false) => "You staked the {boundary.title} at knot {knot} of the"
+      + " {dike.name} dike. {boundary.inland.title} and {boundary.riverward.title} both came to"
+      + " see that it was upright."
+    :staked(boundary, dike, knot, true) => "You moved the {boundary.title}'s {dike.name} stake to"
+      + " knot {knot}. Whatever was sown beside it must be sown again. The sparrows are grateful."
+  }
+}
+
+fn dawn(game: Game, morning: Morning) -> Text {
+  fresh = game.finds().filter(find => find.morning == morning)
+  signs = fresh.filter(find => find.specimen.edge != bank_edge)
+  has_tree_surfaced = signs.size < fresh.size and not game.has_happened(:sounded_river)
+  opening: Text = if has_tree_surfaced {
+    "The water has dropped, and there is a tree standing in it. {the_loss(game)}"
+  } else {
+    dawns[morning - 1]
+  }
+
+  if signs.is_empty() { return opening }
+  "{opening} New today: {signs.map(find => label(find.specimen).name).join(", ")}."
+}
+
+fn the_loss(game: Game) -> Text {
+  "It marks the old bank. The river has taken {game.village.lost_beds()} beds, all of them"
+    + " Merit's. Wherever you put your stakes, someone honest must get less."
+}
+
+fn measuring(game: Game, boundary: Boundary, morning: Morning) -> Text {
+  if game.finds_on(boundary).filter(find => find.morning <= morning) is [only] {
+    return "{label(only.specimen).name}: {distance(only)} from the desert. One point will test a"
+      + " memory, but it takes two to fix a line."
+  }
+
+  line = game.village.old_lines[boundary.edge]
+  "Two signs, and the rope drawn tight over both. The {boundary.title} ran from knot {line.north}"
+    + " to knot {line.south}. {boundary.inland.title} and {boundary.riverward.title} saw it done,"
+    + " and now recall having always said so."
+}
+
+pub fn beds(count: Int) -> Text { count.with_noun("bed", "beds") }
+
+pub fn knots(tenths: Int) -> Text { "{tenths / 10}.{tenths % 10} knots" }
+
+pub fn distance(find: Find) -> Text { knots(find.depth) }
