@@ -47,6 +47,8 @@ body::before {
     repeating-linear-gradient(90deg, var(--nile) 0 30px, var(--ochre) 0 60px, var(--reed) 0 90px, var(--gold) 0 120px);
 }
 
+h1, h2, h3, p { margin: 0 }
+
 h2 {
   margin-bottom: 0.3rem;
   font-size: 1.1rem;

@@ -1,8 +1,10 @@
 // What the Mud Remembers: a story game about restoring field boundaries after the Nile flood.
+import widgets/tooltips { Tooltips }
 import ./map/field_map { FieldMap }
-import ./views/daybook { Daybook, LatestRemark }
+import ./views/daybook { LatestRemark }
 import ./views/masthead { Masthead }
 import ./views/plates { Plates }
+import ./views/workbench { Workbench }
 
 view Page() {
   <main class="light">
@@ -10,8 +12,9 @@ view Page() {
     <section class="map" aria-label="Map"><div class="frame"><FieldMap/></div></section>
     <div class="desk">
       <LatestRemark/>
-      <Daybook/>
+      <Workbench/>
     </div>
     <Plates/>
+    <Tooltips/>
   </main>
 }

@@ -1,6 +1,18 @@
 // What the player is looking at. None of it is saved, or affects the game.
 import ./rules/finds { Specimen }
+import ./rules/land { Household }
 
+pub table Tab | title: Str {
+  hear        | "Hear"
+  daybook     | "Daybook"
+}
+
+pub var tab = Tab.hear
+pub var household = Household.ipuy
 pub var open_plate: Specimen? = none
+
+pub fn turn_to(chosen: Tab) { @tab = chosen }
+
+pub fn visit(chosen: Household) { (@tab, @household) = (:hear, chosen) }
 
 pub fn show_plate(specimen: Specimen?) { @open_plate = specimen }

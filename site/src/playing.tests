@@ -1,8 +1,14 @@
 // Steps that the page tests share. They play flood 1, whose truth is in rules/plays.tests.
-import test_tabs { BrowserTab, open_tab }
+import test_tabs { BrowserTab, open_tab, role }
 
 pub fn start() -> BrowserTab { open_tab("/") }
 
 pub fn pass_mornings(tab: BrowserTab, count: Int) {
   for _ in 0..count { tab.click("Wait for tomorrow") }
+}
+
+pub fn hear(tab: BrowserTab, name: Str) {
+  tab.click(role(:tab, "Hear"))
+  tab.click("Visit {name}")
+  tab.click("Hear {name}")
 }

@@ -1,8 +1,11 @@
 // What the player has learned, drawn where it lies.
+import ../art/people { look }
 import ../art/specimen { SpecimenDrawing }
 import ../desk
 import ../rules/finds { Find }
-import ./layout { along_x, depth_y }
+import ../rules/land { Household }
+import ../season
+import ./layout { along_x, band_path, depth_y }
 
 pub view Sign(find: Find) {
   <g
@@ -16,4 +19,19 @@ pub view Sign(find: Find) {
     </g>
     <circle class="spot" r="4.5"/>
   </g>
+}
+
+// A household's field as it tells it. The one that's being visited is shaded in.
+pub view Memory(household: Household) {
+  live village = season.now.village
+  live near = @village.memory(household, household.inland_edge)
+  live far = @village.memory(household, household.river_edge)
+
+  <path
+    class="remembered"
+    class.visited={desk.tab == :hear and desk.household == household}
+    d={band_path(@near, @far)}
+    fill={look(household).color}
+    stroke={look(household).color}
+  />
 }

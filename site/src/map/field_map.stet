@@ -1,7 +1,7 @@
 // The map, layer by layer.
 import ../rules/land { Household }
 import ../season
-import ./evidence { Sign }
+import ./evidence { Memory, Sign }
 import ./holdings { Holder }
 import ./layout { height, width }
 import ./mud { Mud }
@@ -13,6 +13,9 @@ pub view FieldMap() {
   <svg id="map" viewBox="0 0 {width} {height}" role="img" aria-label="Map of the six fields">
     <River/>
     <Mud bank={@game.village.bank} morning={@game.morning}/>
+    for household in Household.all {
+      if @game.has_heard(household) and not @game.is_over { <Memory household={household}/> }
+    }
     <Shore bank={@game.village.bank}/>
     <Desert/>
     for household in Household.all { <Holder household={household}/> }

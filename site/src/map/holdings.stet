@@ -1,5 +1,6 @@
 // The households, each on its own ground.
 import ../art/people { Villager, look }
+import ../desk
 import ../rules/land { Household }
 import ../season
 import ./layout { along_x, depth_y }
@@ -12,6 +13,7 @@ pub view Holder(household: Household) {
 
   <g
     class="holder"
+    on.click={desk.visit(household)}
     style.transform="translate({along_x(5) - 52}px, {depth_y((@near + @far) / 2)}px)"
   >
     <g transform="translate(0 29) scale(0.5)"><Villager household={household}/></g>

@@ -1,0 +1,5 @@
+.workbench { background: var(--sheet); border: 1px solid var(--faded) }
+.workbench :global([role="tablist"]) { gap: 0; padding: 0 }
+.workbench :global([role="tab"]) { flex: 1; justify-content: center; padding-inline: 0.2rem }
+.workbench :global([aria-selected="true"]) { color: var(--ochre); font-weight: 700 }
+.panel { display: block; min-height: 20.8rem; margin: 0; padding: 0.6rem 0.9rem 0.7rem }

@@ -1,0 +1,33 @@
+// The tabs from which a morning's tasks are chosen.
+import icons { Icon }
+import widgets/tabs
+import ../desk { Tab }
+import ./daybook { Daybook }
+import ./hearing { Hearing }
+
+pub view Workbench() {
+  <section class="workbench" aria-label="This morning's work">
+    <tabs.Tabs
+      id="work"
+      aria-label="Kinds of work"
+      items={Tab.all}
+      selected={desk.tab}
+      on.select={desk.turn_to(value)}
+    >
+      view label(tab) { <TabIcon tab={tab}/> {tab.title} }
+    </tabs.Tabs>
+    <tabs.Panel id="work" class="panel">
+      match desk.tab {
+        :hear => <Hearing/>
+        :daybook => <Daybook/>
+      }
+    </tabs.Panel>
+  </section>
+}
+
+view TabIcon(tab: Tab) {
+  match tab {
+    :hear => <Icon name={icons.ear}/>
+    :daybook => <Icon name={icons.scroll_text}/>
+  }
+}
