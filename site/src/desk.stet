@@ -4,6 +4,7 @@ import ./rules/land { Household }
 
 pub table Tab | title: Str {
   hear        | "Hear"
+  measure     | "Measure"
   daybook     | "Daybook"
 }
 

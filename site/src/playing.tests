@@ -12,3 +12,8 @@ pub fn hear(tab: BrowserTab, name: Str) {
   tab.click("Visit {name}")
   tab.click("Hear {name}")
 }
+
+pub fn measure(tab: BrowserTab, boundary: Str) {
+  tab.click(role(:tab, "Measure"))
+  tab.click("Measure the {boundary}")
+}

@@ -3,9 +3,9 @@ import ../art/people { look }
 import ../art/specimen { SpecimenDrawing }
 import ../desk
 import ../rules/finds { Find }
-import ../rules/land { Household }
+import ../rules/land { Boundary, Household, bank_edge }
 import ../season
-import ./layout { along_x, band_path, depth_y }
+import ./layout { along_x, band_path, depth_y, line_path }
 
 pub view Sign(find: Find) {
   <g
@@ -34,4 +34,24 @@ pub view Memory(household: Household) {
     fill={look(household).color}
     stroke={look(household).color}
   />
+}
+
+// The old lines that have been proved. Once the season is over, there's no need to hide the rest.
+pub view OldLines() {
+  live game = season.now
+
+  for boundary in Boundary.all {
+    if @game.is_proved(boundary) or @game.is_over {
+      <path class="old-line" d={line_path(@game.village.old_lines[boundary.edge])}/>
+    }
+  }
+}
+
+pub view LostStrip() {
+  live village = season.now.village
+
+  <path class="lost-strip" d={band_path(@village.bank, @village.old_lines[bank_edge])}/>
+  <text class="lost" x={along_x(5)} y={depth_y(@village.bank.depth(5)) - 22}>
+    "Taken by the river: {@village.lost_beds()} beds"
+  </text>
 }

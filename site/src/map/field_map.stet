@@ -1,7 +1,7 @@
 // The map, layer by layer.
 import ../rules/land { Household }
 import ../season
-import ./evidence { Memory, Sign }
+import ./evidence { LostStrip, Memory, OldLines, Sign }
 import ./holdings { Holder }
 import ./layout { height, width }
 import ./mud { Mud }
@@ -16,6 +16,8 @@ pub view FieldMap() {
     for household in Household.all {
       if @game.has_heard(household) and not @game.is_over { <Memory household={household}/> }
     }
+    if @game.knows_of_loss() or @game.is_over { <LostStrip/> }
+    <OldLines/>
     <Shore bank={@game.village.bank}/>
     <Desert/>
     for household in Household.all { <Holder household={household}/> }

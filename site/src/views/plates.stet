@@ -4,6 +4,7 @@ import ../art/cutaway { Cutaway }
 import ../desk
 import ../rules/finds { Find, Specimen }
 import ../season
+import ../story/narration { distance }
 import ../story/specimens { buried, cover, field_note, label, whereabouts }
 
 const numerals = ["I", "II", "III", "IV", "V", "VI", "VII", "VIII", "IX", "X", "XI"]
@@ -61,6 +62,7 @@ view Plate(find: Find, numeral: Str) {
         </hgroup>
         <p class="note">{field_note(find.specimen)}</p>
         <p class="found">{whereabouts(find)}</p>
+        if season.now.is_measured(find) { <p>"Measured at {distance(find)} from the desert."</p> }
         <button on.click={desk.show_plate(none)}>"Put it back"</button>
       </div>
     </div>

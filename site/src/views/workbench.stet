@@ -4,6 +4,7 @@ import widgets/tabs
 import ../desk { Tab }
 import ./daybook { Daybook }
 import ./hearing { Hearing }
+import ./measuring { Measuring }
 
 pub view Workbench() {
   <section class="workbench" aria-label="This morning's work">
@@ -19,6 +20,7 @@ pub view Workbench() {
     <tabs.Panel id="work" class="panel">
       match desk.tab {
         :hear => <Hearing/>
+        :measure => <Measuring/>
         :daybook => <Daybook/>
       }
     </tabs.Panel>
@@ -28,6 +30,7 @@ pub view Workbench() {
 view TabIcon(tab: Tab) {
   match tab {
     :hear => <Icon name={icons.ear}/>
+    :measure => <Icon name={icons.ruler}/>
     :daybook => <Icon name={icons.scroll_text}/>
   }
 }
