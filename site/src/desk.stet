@@ -5,6 +5,7 @@ import ./rules/land { Household }
 pub table Tab | title: Str {
   hear        | "Hear"
   measure     | "Measure"
+  stake       | "Stake"
   daybook     | "Daybook"
 }
 

@@ -17,3 +17,16 @@ pub fn measure(tab: BrowserTab, boundary: Str) {
   tab.click(role(:tab, "Measure"))
   tab.click("Measure the {boundary}")
 }
+
+pub fn take_rope(tab: BrowserTab, boundary: Str) {
+  tab.click(role(:tab, "Stake"))
+  tab.click("Take the rope to the {boundary}")
+}
+
+pub fn stake(tab: BrowserTab, boundary: Str, north: Int, south: Int) {
+  take_rope(tab, boundary)
+  for (dike, knot) in [("north", north), ("south", south)] {
+    tab.type("Knot on the {dike} dike", "{knot}")
+    tab.click("Drive the {dike} stake")
+  }
+}

@@ -1,11 +1,13 @@
 // The map, layer by layer.
-import ../rules/land { Household }
+import ../desk
+import ../rules/land { Boundary, Household }
 import ../season
 import ./evidence { LostStrip, Memory, OldLines, Sign }
-import ./holdings { Holder }
+import ./holdings { CropPatterns, Holder, Plot }
 import ./layout { height, width }
 import ./mud { Mud }
 import ./scenery { Desert, River, Shore }
+import ./stakes { Rope, Stakes }
 
 pub view FieldMap() {
   live game = season.now
@@ -13,6 +15,8 @@ pub view FieldMap() {
   <svg id="map" viewBox="0 0 {width} {height}" role="img" aria-label="Map of the six fields">
     <River/>
     <Mud bank={@game.village.bank} morning={@game.morning}/>
+    <CropPatterns/>
+    for household in Household.all { <Plot household={household}/> }
     for household in Household.all {
       if @game.has_heard(household) and not @game.is_over { <Memory household={household}/> }
     }
@@ -20,7 +24,9 @@ pub view FieldMap() {
     <OldLines/>
     <Shore bank={@game.village.bank}/>
     <Desert/>
+    for boundary in Boundary.all { <Stakes boundary={boundary}/> }
     for household in Household.all { <Holder household={household}/> }
     for find in @game.finds() { <Sign find={find}/> }
+    if desk.tab == :stake and not @game.is_over { <Rope/> }
   </svg>
 }

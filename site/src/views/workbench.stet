@@ -5,6 +5,7 @@ import ../desk { Tab }
 import ./daybook { Daybook }
 import ./hearing { Hearing }
 import ./measuring { Measuring }
+import ./staking { Staking }
 
 pub view Workbench() {
   <section class="workbench" aria-label="This morning's work">
@@ -21,6 +22,7 @@ pub view Workbench() {
       match desk.tab {
         :hear => <Hearing/>
         :measure => <Measuring/>
+        :stake => <Staking/>
         :daybook => <Daybook/>
       }
     </tabs.Panel>
@@ -31,6 +33,7 @@ view TabIcon(tab: Tab) {
   match tab {
     :hear => <Icon name={icons.ear}/>
     :measure => <Icon name={icons.ruler}/>
+    :stake => <Icon name={icons.gavel}/>
     :daybook => <Icon name={icons.scroll_text}/>
   }
 }

@@ -1,0 +1,43 @@
+// The stakes that are in, and the rope that shows where the next would go.
+import ../desk
+import ../rope
+import ../rules/land { Boundary, Dike }
+import ../season
+import ./layout { dike_x, knot_y, line_path }
+
+pub view Stakes(boundary: Boundary) {
+  live survey = season.now.survey
+
+  fn pick_up() {
+    desk.turn_to(:stake)
+    rope.carry_to(boundary)
+  }
+
+  <g class="stakes" data-boundary={boundary} on.click={pick_up()}>
+    if @survey.line(boundary.edge) is some(line) { <path class="cord" d={line_path(line)}/> }
+    for dike in Dike.all {
+      knot = @survey.stake(boundary, dike) else continue
+      <g class="stake" transform="translate({dike_x(dike)} {knot_y(knot)})">
+        <path key={knot} d="M0 5L-5-5V-24H-7V-29H7V-24H5V-5ZM-5-10L5-12M-5-15L5-17"/>
+      </g>
+    }
+  </g>
+}
+
+pub view Rope() {
+  <g class="rope">
+    <path class="shadow" d={line_path(rope.line)}/>
+    <path class="strand" d={line_path(rope.line)}/>
+    <path class="knotted" d={line_path(rope.line)}/>
+    for dike in Dike.all {
+      <g
+        class="handle"
+        data-dike={dike}
+        transform="translate({dike_x(dike)} {knot_y(rope.line.at(dike))})"
+      >
+        <circle r="19"/>
+        <text y="7">{rope.line.at(dike)}</text>
+      </g>
+    }
+  </g>
+}
