@@ -26,3 +26,21 @@ pub fn move_end(dike: Dike, knot: Int) {
     :south => lay(Line { ..@line, south: knot })
   }
 }
+
+// A drag in progress. It holds one end of the rope, or else all of it.
+data Grip { end: Dike?, from: Line, pointer_y: F64 }
+
+var grip: Grip? = none
+
+pub fn grab(end: Dike?, pointer_y: F64) { @grip = Grip { end, from: @line, pointer_y } }
+
+pub fn drag(pointer_y: F64, pixels_a_knot: F64) {
+  held = @grip else return
+  pull = ((held.pointer_y - pointer_y) / pixels_a_knot).round().to_int() else return
+  match held.end {
+    some(dike) => move_end(dike, held.from.at(dike) + pull)
+    none => lay(Line { north: held.from.north + pull, south: held.from.south + pull })
+  }
+}
+
+pub fn let_go() { @grip = none }

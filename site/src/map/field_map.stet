@@ -1,18 +1,29 @@
 // The map, layer by layer.
 import ../desk
+import ../rope
 import ../rules/land { Boundary, Household }
 import ../season
 import ./evidence { LostStrip, Memory, OldLines, Sign }
 import ./holdings { CropPatterns, Holder, Plot }
-import ./layout { height, width }
+import ./layout { height, knot_height, width }
 import ./mud { Mud }
 import ./scenery { Desert, River, Shore }
 import ./stakes { Rope, Stakes }
 
 pub view FieldMap() {
   live game = season.now
+  live has_rope = desk.tab == :stake and not @game.is_over
 
-  <svg id="map" viewBox="0 0 {width} {height}" role="img" aria-label="Map of the six fields">
+  <svg
+    id="map"
+    class.has-rope={@has_rope}
+    viewBox="0 0 {width} {height}"
+    role="img"
+    aria-label="Map of the six fields"
+    on.pointermove={rope.drag(event.client_y, event.height * F64(knot_height) / F64(height))}
+    on.pointerup={rope.let_go()}
+    on.pointercancel={rope.let_go()}
+  >
     <River/>
     <Mud bank={@game.village.bank} morning={@game.morning}/>
     <CropPatterns/>
@@ -26,7 +37,7 @@ pub view FieldMap() {
     <Desert/>
     for boundary in Boundary.all { <Stakes boundary={boundary}/> }
     for household in Household.all { <Holder household={household}/> }
+    if @has_rope { <Rope/> }
     for find in @game.finds() { <Sign find={find}/> }
-    if desk.tab == :stake and not @game.is_over { <Rope/> }
   </svg>
 }

@@ -24,20 +24,29 @@ pub view Stakes(boundary: Boundary) {
   </g>
 }
 
+// The empty move handlers keep hold of the pointer. The map itself follows the drag.
 pub view Rope() {
-  <g class="rope">
+  <g
+    class="rope"
+    on.pointerdown={if event.button == 0 { rope.grab(none, event.client_y) }}
+    on.pointermove={}
+  >
+    <path class="reach" d={line_path(rope.line)}/>
     <path class="shadow" d={line_path(rope.line)}/>
     <path class="strand" d={line_path(rope.line)}/>
     <path class="knotted" d={line_path(rope.line)}/>
-    for dike in Dike.all {
-      <g
-        class="handle"
-        data-dike={dike}
-        transform="translate({dike_x(dike)} {knot_y(rope.line.at(dike))})"
-      >
-        <circle r="19"/>
-        <text y="7">{rope.line.at(dike)}</text>
-      </g>
-    }
   </g>
+  for dike in Dike.all {
+    <g
+      class="handle"
+      transform="translate({dike_x(dike)} {knot_y(rope.line.at(dike))})"
+      on.pointerdown={if event.button == 0 { rope.grab(dike, event.client_y) }}
+      on.pointermove={}
+    >
+      outward = if dike == :north { -24 } else { 24 }
+      <circle class="reach" cx={outward} r="28"/>
+      <circle class="knob" cx={outward} r="19"/>
+      <text x={outward} y="7">{rope.line.at(dike)}</text>
+    </g>
+  }
 }

@@ -13,7 +13,7 @@
 
 .rope-end { display: grid; grid-template-columns: minmax(0, 1fr) 10.8rem; align-items: center; gap: 0.1rem 0.7rem }
 .rope-end :global(button) { padding-inline: 0; white-space: nowrap }
-.rope-end label { display: grid; grid-template-columns: 3.9rem minmax(0, 1fr); align-items: center; gap: 0; margin: 0 }
+.rope-end label { gap: 0; margin: 0 }
 .rope-end input { width: 100% }
 [role="alert"] { grid-column: 1 / -1; color: var(--ochre) }
 

@@ -76,7 +76,9 @@ view BoundaryButton(boundary: Boundary) {
       for who in boundary.neighbors() { <i style.background-color={look(who).color}></i> }
     </span>
     {boundary.title}
-    <small>"{@driven} of 2"</small>
+    <small>
+      {@driven.with_noun("stake", "stakes")} if @driven == 2 { " ✓" }
+    </small>
   </button>
 }
 

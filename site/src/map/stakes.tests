@@ -1,0 +1,39 @@
+import test_tabs { BrowserTab, css }
+import ../playing { start, take_rope }
+
+with test_tabs
+
+fn drag(tab: BrowserTab, x: F64, from_y: F64, to_y: F64) {
+  tab.point_at(css("#map"), x, from_y)
+  tab.pointer_down()
+  tab.point_at(css("#map"), x, to_y)
+  tab.pointer_up()
+}
+
+test "the rope is dragged by an end or by its middle, and stays where it's dropped" {
+  tab = start()
+  take_rope(tab, "thorn hedge")
+  drag(tab, 50.0, 720.0, 680.0)
+  expect tab.texts(css(".handle text")) == ["14", "10"]
+  drag(tab, 575.0, 710.0, 740.0)
+  tab.point_at(css("#map"), 400.0, 400.0)
+  expect tab.texts(css(".handle text")) == ["11", "7"]
+  expect tab.value("Knot on the south dike") == "7" and tab.is_visible("3 tasks left")
+}
+
+test "the rope can't be dragged into the river" {
+  tab = start()
+  take_rope(tab, "thorn hedge")
+  drag(tab, 750.0, 720.0, 5.0)
+  expect tab.texts(css(".handle text")) == ["10", "62"]
+  expect tab.is_visible("Too close to the river. Each plot needs 5 knots.")
+}
+
+test "a finger drags the rope too" {
+  tab = start()
+  take_rope(tab, "thorn hedge")
+  tab.finger_down(css("#map"), 26.0, 720.0)
+  tab.finger_move(css("#map"), 26.0, 640.0)
+  tab.finger_up()
+  expect tab.texts(css(".handle text")) == ["18", "10"]
+}
