@@ -2,6 +2,7 @@
 import widgets/tooltips { Tooltips }
 import ./map/field_map { FieldMap }
 import ./views/daybook { LatestRemark }
+import ./views/ledger { Ledger }
 import ./views/masthead { Masthead }
 import ./views/plates { Plates }
 import ./views/workbench { Workbench }
@@ -13,6 +14,7 @@ view Page() {
     <div class="desk">
       <LatestRemark/>
       <Workbench/>
+      <Ledger/>
     </div>
     <Plates/>
     <Tooltips/>

@@ -1,5 +1,5 @@
 // Steps that the page tests share. They play flood 1, whose truth is in rules/plays.tests.
-import test_tabs { BrowserTab, open_tab, role }
+import test_tabs { BrowserTab, css, open_tab, role }
 
 pub fn start() -> BrowserTab { open_tab("/") }
 
@@ -29,4 +29,10 @@ pub fn stake(tab: BrowserTab, boundary: Str, north: Int, south: Int) {
     tab.type("Knot on the {dike} dike", "{knot}")
     tab.click("Drive the {dike} stake")
   }
+}
+
+// One column of the ledger, from Merit by the river to Ipuy by the desert.
+pub fn ledger(tab: BrowserTab, heading: Str) -> List<Text> {
+  index = tab.texts(css(".ledger thead th")).find(heading) else panic("no such column")
+  tab.texts(css(".ledger tbody tr > :nth-child({index + 1})"))
 }

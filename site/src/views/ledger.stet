@@ -1,0 +1,93 @@
+// Every family's land, trust and likely harvest.
+import fields
+import extra/data_table { column }
+import ../art/people { look }
+import ../rules/game { Game }
+import ../rules/harvest { sacks, sacks_needed, seedbed }
+import ../rules/land { Household }
+import ../rules/trust { expected_beds, trust, willing_trust }
+import ../season
+
+pub data Account {
+  household: Household,
+  beds: Int,
+  // Until the harvest this is what they expect, if they've said. Then it's what they really had.
+  yardstick: Int?,
+  moisture: Int,
+  trust: Int,
+  sacks: Int,
+  sacks_needed: Int,
+}
+
+pub Account is fields.Fields
+
+fn account(game: Game, household: Household) -> Account {
+  Account {
+    household,
+    beds: game.survey.beds(household),
+    yardstick: yardstick(game, household),
+    moisture: seedbed(game, household),
+    trust: trust(game, household),
+    sacks: sacks(game, household),
+    sacks_needed: sacks_needed(game, household),
+  }
+}
+
+fn yardstick(game: Game, household: Household) -> Int? {
+  if game.is_over { return game.village.old_beds(household) }
+  if game.has_heard(household) { expected_beds(game, household) } else { none }
+}
+
+pub view Ledger() {
+  live game = season.now
+  live accounts = Household.all.reversed().map(household => account(@game, household))
+  live columns = [
+    column("household", "Family"),
+    column("beds", "Beds", numeric: true),
+    column("yardstick", if @game.is_over { "Had" } else { "Expects" }, numeric: true),
+    column("moisture", "Damp", numeric: true),
+    column("trust", "Trust", numeric: true),
+    column("sacks", "Harvest", numeric: true),
+  ]
+  live table = data_table.table(@accounts, row => row.household.name, @columns)
+
+  <section class="ledger">
+    <h2>
+      "Ledger "
+      <small>
+        "harvest is sacks grown / needed" if not @game.is_over { ", and ≈ is a forecast" }
+      </small>
+    </h2>
+    <data_table.Table table={@table} label="Ledger" cards={false}>
+      view cell(row, field) { <Cell row={row} field={field}/> }
+    </data_table.Table>
+    <p class="total">
+      "{@accounts.sum(row => row.beds)} staked + {@game.survey.unclaimed()} unclaimed = "
+      <b>"{@game.survey.land()} beds of land"</b>
+    </p>
+  </section>
+}
+
+view Cell(row: Account, field: Str) {
+  match field {
+    "household" => {
+      <i class="swatch" style.background-color={look(row.household).color}></i>
+      {row.household.title}
+    }
+    "beds" => if row.beds > 0 { <b>{row.beds}</b> } else { "–" }
+    "yardstick" => if row.yardstick is some(beds) { {beds} } else { "?" }
+    "moisture" => "{row.moisture}%"
+    "trust" => {
+      <span class="gauge" class.willing={row.trust >= willing_trust}>
+        <i style.width="{row.trust}%"></i>
+      </span>
+      <span class="points">{row.trust}</span>
+    }
+    else => {
+      <span class.hungry={row.sacks < row.sacks_needed}>
+        if row.beds == 0 and not season.now.is_over { "≈" }
+        "{row.sacks} / {row.sacks_needed}"
+      </span>
+    }
+  }
+}

@@ -1,0 +1,27 @@
+import test_tabs { css }
+import ../playing { hear, ledger, pass_mornings, stake, start }
+
+with test_tabs
+
+test "at first all the land is unclaimed, and nobody's hopes are known" {
+  tab = start()
+  expect ledger(tab, "Family") == ["Merit", "Kawit", "Userhat", "Senet", "Nakht", "Ipuy"]
+  expect ledger(tab, "Beds") == ["–", "–", "–", "–", "–", "–"]
+  expect ledger(tab, "Expects") == ["?", "?", "?", "?", "?", "?"]
+  expect tab.texts(css(".total")) == ["0 staked + 126 unclaimed = 126 beds of land"]
+}
+
+test "a sown plot keeps its harvest while the others' forecasts dry up" {
+  tab = start()
+  hear(tab, "Ipuy")
+  stake(tab, "thorn hedge", 9, 12)
+  pass_mornings(tab, 6)
+  expect ledger(tab, "Beds") == ["–", "–", "–", "–", "–", "21"]
+  expect ledger(tab, "Expects") == ["?", "?", "?", "?", "?", "23"]
+  expect ledger(tab, "Damp") == ["94%", "94%", "94%", "90%", "86%", "100%"]
+  expect ledger(tab, "Trust") == ["45", "45", "45", "45", "45", "60"]
+  expect ledger(tab, "Harvest")
+    == ["≈78 / 95", "≈78 / 70", "≈78 / 67", "≈75 / 56", "≈72 / 61", "84 / 53"]
+  expect tab.texts(css(".hungry")) == ["≈78 / 95"]
+  expect tab.texts(css(".total")) == ["21 staked + 105 unclaimed = 126 beds of land"]
+}
