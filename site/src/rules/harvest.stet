@@ -40,9 +40,7 @@ pub fn sacks(game: Game, household: Household) -> Int {
   }
 
   if game.is_over and not game.survey.has_plot(household) { return 0 }
-  survey = game.survey
-  beds = beds_between(survey.estimate(household.inland_edge), survey.estimate(household.river_edge))
-  beds * sacks_a_bed * seedbed(game, household) / 100
+  game.survey.likely_beds(household) * sacks_a_bed * seedbed(game, household) / 100
 }
 
 // A household eats seven tenths of what its old field gave in a perfect year.

@@ -43,6 +43,17 @@ pub fn Survey.drive(edit self, boundary: Boundary, dike: Dike, knot: Int) {
   }
 }
 
+// The survey as it would be with both of a boundary's stakes on `line`, if there's room for them.
+pub fn Survey.with_line(self, boundary: Boundary, line: Line) -> Survey? {
+  var trial = self
+  for dike in Dike.all {
+    if trial.obstacle(boundary, dike, line.at(dike)) is not none { return none }
+    trial.drive(boundary, dike, line.at(dike))
+  }
+
+  trial
+}
+
 // An edge becomes a line once it's marked on both dikes.
 pub fn Survey.line(self, edge: Edge) -> Line? {
   Line { north: try @north.marks[edge], south: try @south.marks[edge] }
@@ -72,6 +83,11 @@ pub fn Survey.beds(self, household: Household) -> Int {
   inland = @line(household.inland_edge) else return 0
   riverward = @line(household.river_edge) else return 0
   beds_between(inland, riverward)
+}
+
+// The same, with a guess for each stake that's missing.
+pub fn Survey.likely_beds(self, household: Household) -> Int {
+  beds_between(@estimate(household.inland_edge), @estimate(household.river_edge))
 }
 
 // The beds in every stretch between two lines that still has to be divided. They're measured on

@@ -112,14 +112,12 @@ view RopeEnd(dike: Dike) {
 // What a neighbor would get if both stakes went where the rope is.
 view Prospect(household: Household) {
   live game = season.now
-  live is_inland = household == rope.boundary.inland
-  live far_edge = if @is_inland { household.inland_edge } else { household.river_edge }
-  live far = @game.survey.estimate(@far_edge)
-  live area = if @is_inland { beds_between(@far, rope.line) } else { beds_between(rope.line, @far) }
-  live hedging = if @game.survey.line(@far_edge) is none { "about " } else { "" }
+
+  survey = @game.survey.with_line(rope.boundary, rope.line) else return
+  hedging = if survey.has_plot(household) { "" } else { "about " }
 
   <p class="prospect" style.border-color={look(household).color}>
-    <b>"{household.title}: {@hedging}{beds(max(0, @area))}"</b>
+    <b>"{household.title}: {hedging}{beds(survey.likely_beds(household))}"</b>
     <small>
       if @game.has_heard(household) {
         "expects {expected_beds(@game, household)}"

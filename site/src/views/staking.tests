@@ -18,7 +18,7 @@ test "the rope shows what each neighbor would get, before a task is spent" {
   take_rope(tab, "thorn hedge")
   tab.click("Ipuy's line")
   expect tab.texts(css(".prospect > *"))
-    == ["Ipuy: 23 beds", "expects 23", "Nakht: about 18 beds", "not yet heard"]
+    == ["Ipuy: 23 beds", "expects 23", "Nakht: about 20 beds", "not yet heard"]
   expect tab.is_visible("2 tasks left") and tab.count(css(".stake")) == 0
 }
 
