@@ -1,10 +1,14 @@
 // What the Mud Remembers: a story game about restoring field boundaries after the Nile flood.
+import widgets/dialog { ConfirmDialog }
 import widgets/tooltips { Tooltips }
 import ./map/field_map { FieldMap }
+import ./season
 import ./views/daybook { LatestRemark }
+import ./views/harvest_home { HarvestHome }
 import ./views/ledger { Ledger }
 import ./views/masthead { Masthead }
 import ./views/plates { Plates }
+import ./views/sealing { SealOffer }
 import ./views/workbench { Workbench }
 
 view Page() {
@@ -12,11 +16,17 @@ view Page() {
     <Masthead/>
     <section class="map" aria-label="Map"><div class="frame"><FieldMap/></div></section>
     <div class="desk">
-      <LatestRemark/>
-      <Workbench/>
+      if season.now.is_over {
+        <HarvestHome/>
+      } else {
+        <LatestRemark/>
+        <SealOffer/>
+        <Workbench/>
+      }
       <Ledger/>
     </div>
     <Plates/>
     <Tooltips/>
+    <ConfirmDialog/>
   </main>
 }

@@ -101,8 +101,8 @@ const kawit = Family {
 // Merit is never the liar, so she has no confession, and she never refuses to share.
 const merit = Family {
   trade: "the ferryman's widow",
-  about: "She works the riverside field with one small son. She claims more land than there is"
-    + " room for, and the whole village has noticed.",
+  about: "She feeds her small son, and the families of two drowned oarsmen. She claims more land"
+    + " than there is room for, and the whole village has noticed.",
   testimony: "I know what they are saying. But it was a wide field. I used to carry his dinner"
     + " from the channel to the tamarisk where he tied the boat, and it was cold when I got there."
     + " Now it is a few steps to the water, and I cannot find the tree.",

@@ -1,6 +1,7 @@
 // The title, the calendar, and the button that ends a morning.
 import ../rules/game { last_morning, tasks_a_morning }
 import ../season
+import ./sealing
 
 pub view Masthead() {
   <header>
@@ -27,7 +28,12 @@ view Calendar() {
         "{@game.tasks_left.with_noun("task", "tasks")} left"
         <Beads filled={@game.tasks_left} count={tasks_a_morning}/>
       </div>
-      <button class.primary={@game.tasks_left == 0} on.click={season.play(:wait)}>
+      <button
+        class.primary={@game.tasks_left == 0}
+        on.click={
+          if @game.morning < last_morning { season.play(:wait) } else { sealing.seal_survey() }
+        }
+      >
         if @game.morning < last_morning { "Wait for tomorrow" } else { "End the season" }
       </button>
     }

@@ -1,0 +1,100 @@
+// What came of it all: for the village, for each household, and for the surveyor.
+import ../rules/ending { Ending, honest_losers, loss }
+import ../rules/game { Game }
+import ../rules/harvest { sacks, sacks_needed }
+import ../rules/land { Household }
+import ../rules/trust { trust, willing_trust }
+import ./narration { beds }
+
+pub table title(ending: Ending) -> Str {
+  :unsown          => "The Year of Sedge"
+  :old_lines       => "The Letter of the Mud"
+  :lie_rewarded(_) => "A Lie Takes Root"
+  :favorite(_)     => "A Friend with a Rope"
+  :shared          => "Six Shorter Fields"
+  :liar_pays(_)    => "The Price of a Story"
+  :widow_pays      => "Downhill, Like Water"
+  :scapegoat(_)    => "The Flood Moves Inland"
+}
+
+pub fn tale(ending: Ending) -> Text {
+  match ending {
+    :unsown => "The scribe came, and there was ground that you had given to nobody. It grew the"
+      + " finest sedge and poppies that I ever saw. I have drawn them all, and cannot eat the"
+      + " drawings. A wrong line would have fed someone."
+    :old_lines => "Every stake stands within a knot of where the old one stood. The scribe had"
+      + " never seen such work, and no court could fault it. So the river's whole bill went to"
+      + " Merit. The mud told us just what was. It never claimed to know what should be."
+    :lie_rewarded(who) => "{who.title} told you a story, and you drove stakes through it. They"
+      + " will dig along your line now, and things will seed there. After the next flood the mud"
+      + " will swear to it, quite truthfully. That is what frightens me."
+    :favorite(who) => "In a year when there was less land, {who.title} came out with a good deal"
+      + " more. Perhaps you had your reasons. The village has thought of several, and one of them"
+      + " has been set to music."
+    :shared => "You did not put things back as they were. You walked the lines uphill, until the"
+      + " river's bite was spread across the village. The old signs came up in the wrong people's"
+      + " barley, and were hoed. Next flood, the mud will remember this instead."
+    :liar_pays(who) => "{who.title} lied, and {who.title} paid the most. It makes a good story,"
+      + " and the village enjoyed it for a month. But the river took more than any one liar had to"
+      + " give, and the rest of that household had told no lies at all."
+    :widow_pays => "Your lines are not quite the old ones, and not quite new ones either. The loss"
+      + " rolled down the slope, as things do, until it came to Merit, who had nobody below her."
+      + " No one decided it. I notice that this is how it is usually done."
+    :scapegoat(who) => "The river took its strip from the bank, and by the time that you had"
+      + " finished, the deepest hole was in {who.title}'s field. One can forgive a river, which"
+      + " has no idea what it is doing. You had a rope."
+  }
+}
+
+pub fn reckoning(game: Game) -> Text {
+  (village, survey) = (game.village, game.survey)
+  losers = honest_losers(village, survey).map(who => "{who.title} {loss(village, survey, who)}")
+  "The river took {beds(village.lost_beds())}. The liar was {village.liar().title}. Beds lost by"
+    + " the honest: {losers.join(", ")}."
+}
+
+pub fn fate(game: Game, household: Household) -> Text {
+  is_fed = sacks(game, household) >= sacks_needed(game, household)
+  "{fortune(household, is_fed)} {regard(household, is_friend(game, household))}"
+}
+
+fn is_friend(game: Game, household: Household) -> Bool { trust(game, household) >= willing_trust }
+
+table fortune(household: Household, is_fed: Bool) -> Str {
+  :ipuy    | true  => "fills his bin, and all three girls outgrow their sandals."
+  :ipuy    | false => "sells the hives, and the eldest girl goes into service."
+  :nakht   | true  => "keeps all four oxen, and is rehearsing a second proposal."
+  :nakht   | false => "leads two oxen to market, and walks home the long way."
+  :senet   | true  => "has enough put by to string a second loom."
+  :senet   | false => "weaves by night now, with another woman's thread."
+  :userhat | true  => "feeds all nine relations, and pays for half the shroud."
+  :userhat | false => "grows thin, and so, for the first time, does the god."
+  :kawit   | true  => "clears her debt, and the beer improves."
+  :kawit   | false => "borrows again, against next year's mud."
+  :merit   | true  => "brings in enough, and her boy plants a tamarisk."
+  :merit   | false => "sells the ferry, and gleans in her neighbors' fields."
+}
+
+table regard(household: Household, is_friend: Bool) -> Str {
+  :ipuy    | true  => "There is honey on your step."
+  :ipuy    | false => "He has told the bees about you."
+  :nakht   | true  => "He salutes when you pass."
+  :nakht   | false => "His cattle now go by way of your garden."
+  :senet   | true  => "She mends your rope, unasked."
+  :senet   | false => "She has offered to weave your shroud."
+  :userhat | true  => "He says that he recommended you."
+  :userhat | false => "He is writing to someone about you."
+  :kawit   | true  => "Your jug is never watered."
+  :kawit   | false => "Your jug is mostly Nile."
+  :merit   | true  => "She teaches the boy your knots."
+  :merit   | false => "She is always very polite to you."
+}
+
+pub fn farewell(game: Game) -> Text {
+  match Household.all.count(household => is_friend(game, household)) {
+    6 => "All six households ask for you next flood. I shall bring more ink."
+    0 => "Nobody asks for you next flood. I hear that the Delta has interesting frogs."
+    1 => "One household asks for you next flood. It is a beginning."
+    friends => "{friends} of the six households ask for you next flood. The toad abstains."
+  }
+}

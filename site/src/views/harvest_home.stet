@@ -1,0 +1,29 @@
+// The end of the story, which takes the workbench's place.
+import ../art/people { Portrait, look }
+import ../rules/ending { ending }
+import ../rules/land { Household }
+import ../rules/trust { trust }
+import ../season
+import ../story/epilogue
+import ./daybook { Daybook }
+
+pub view HarvestHome() {
+  live game = season.now
+  live outcome = ending(@game.village, @game.survey)
+
+  <article class="ending">
+    <h2 tabindex="-1" autofocus>{epilogue.title(@outcome)}</h2>
+    <p class="tale">{epilogue.tale(@outcome)}</p>
+    <p class="reckoning">{epilogue.reckoning(@game)}</p>
+    <ul>
+      for household in reverse Household.all {
+        <li>
+          <Portrait who={look(household)} trust={trust(@game, household)}/>
+          <p><b>{household.title}</b>" {epilogue.fate(@game, household)}"</p>
+        </li>
+      }
+    </ul>
+    <p class="tale">{epilogue.farewell(@game)}</p>
+    <details><summary>"Read the daybook"</summary><Daybook/></details>
+  </article>
+}

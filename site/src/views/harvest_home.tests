@@ -1,0 +1,58 @@
+import test_tabs { BrowserTab, css }
+import ../playing { ledger, pass_mornings, stake, start }
+import ../rules/land { Boundary }
+import ../rules/plays { old_knots }
+
+with test_tabs
+
+fn stake_a_line_a_day(tab: BrowserTab, knots: [(Int, Int)]) {
+  for index, (north, south) in knots {
+    expect not tab.is_visible("Seal the survey")
+    stake(tab, Boundary.all[index].title, north, south)
+    pass_mornings(tab, 1)
+  }
+}
+
+test "restoring the old lines leaves Merit with the whole loss" {
+  tab = start()
+  stake_a_line_a_day(tab, old_knots)
+  tab.click("Seal the survey")
+  tab.click("Go to the harvest")
+  expect tab.is_visible("The Letter of the Mud")
+  expect tab.is_visible(
+    "The river took 18 beds. The liar was Kawit. Beds lost by the honest: Merit 18."
+  )
+  expect ledger(tab, "Beds") == ["16", "25", "24", "20", "22", "19"]
+  expect ledger(tab, "Had") == ["34", "25", "24", "20", "22", "19"]
+  expect ledger(tab, "Harvest")
+    == ["61 / 95", "96 / 70", "93 / 67", "78 / 56", "87 / 61", "76 / 53"]
+  expect tab.texts(css(".ending li"))[..2] == [
+    "Merit sells the ferry, and gleans in her neighbors' fields. She is always very polite to you.",
+    "Kawit clears her debt, and the beer improves. Your jug is mostly Nile.",
+  ]
+  expect tab.count(css(".old-line")) == 5 and tab.count(css(".ripe")) == 6
+}
+
+test "other stakes make another ending" {
+  tab = start()
+  stake_a_line_a_day(tab, [(8, 8), (18, 17), (27, 25), (36, 38), (48, 47)])
+  tab.click("Seal the survey")
+  tab.click("Go to the harvest")
+  expect tab.is_visible("Six Shorter Fields") and tab.count(css(".hungry")) == 0
+  expect tab.texts(css(".total")) == ["126 staked + 0 unclaimed = 126 beds of land"]
+}
+
+test "the last morning warns of unstaked fields, which then grow nothing" {
+  tab = start()
+  stake(tab, "thorn hedge", 13, 10)
+  pass_mornings(tab, 11)
+  tab.click("End the season")
+  expect tab.is_visible("With no plot, 5 households will harvest nothing.")
+  tab.click("Not yet")
+  expect tab.is_visible("Morning 12 of 12")
+  tab.click("End the season")
+  tab.click("Go to the harvest")
+  expect tab.is_visible("The Year of Sedge")
+  expect ledger(tab, "Harvest") == ["0 / 95", "0 / 70", "0 / 67", "0 / 56", "0 / 61", "92 / 53"]
+  expect tab.is_visible("One household asks for you next flood. It is a beginning.")
+}

@@ -1,0 +1,33 @@
+// Ending the season, which can't be undone.
+import widgets/dialog
+import ../rules/land { Household }
+import ../season
+
+pub action seal_survey() {
+  skip if running
+
+  landless = Household.all.count(household => not season.now.survey.has_plot(household))
+  detail: Text = if landless > 0 {
+    "With no plot, {landless.with_noun("household", "households")} will harvest nothing."
+  } else {
+    "No stake can be moved afterward."
+  }
+
+  if await dialog.confirm(
+    "Hand the survey to the scribe?",
+    detail: detail,
+    accept: "Go to the harvest",
+    decline: "Not yet",
+  ) {
+    season.play(:seal)
+  }
+}
+
+pub view SealOffer() {
+  if season.now.survey.is_complete() {
+    <p class="row">
+      <b>"All ten stakes are in."</b>
+      <button class="primary end" on.click={seal_survey()}>"Seal the survey"</button>
+    </p>
+  }
+}
