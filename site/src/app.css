@@ -3,7 +3,7 @@ main {
   grid-template:
     "title title calendar" auto
     "plates map desk" 1fr
-    / minmax(11rem, 1fr) minmax(0, max(28rem, (100vh - 6.4rem) * 8 / 9)) minmax(31rem, 2.1fr);
+    / minmax(11rem, 1fr) minmax(0, max(28rem, (100vh - 7rem) * 8 / 9)) minmax(31rem, 2.1fr);
   gap: 0.7rem 1.3rem;
   align-items: start;
   max-width: 112rem;

@@ -4,6 +4,7 @@ import widgets/tooltips { Tooltips }
 import ./map/field_map { FieldMap }
 import ./season
 import ./views/daybook { LatestRemark }
+import ./views/guide { Legend, Prologue }
 import ./views/harvest_home { HarvestHome }
 import ./views/ledger { Ledger }
 import ./views/masthead { Masthead }
@@ -14,9 +15,11 @@ import ./views/workbench { Workbench }
 view Page() {
   <main class="light">
     <Masthead/>
-    <section class="map" aria-label="Map"><div class="frame"><FieldMap/></div></section>
+    <section class="map" aria-label="Map"><div class="frame"><FieldMap/></div><Legend/></section>
     <div class="desk">
-      if season.now.is_over {
+      if not season.has_begun {
+        <Prologue/>
+      } else if season.now.is_over {
         <HarvestHome/>
       } else {
         <LatestRemark/>

@@ -1,9 +1,10 @@
-import test_tabs { css, open_tab }
+import test_tabs { css, open_tab, role }
+import ./playing { hear, pass_mornings, stake, start }
 
 with test_tabs
 
 test "waiting turns the calendar, and a reload keeps the place" {
-  tab = open_tab("/")
+  tab = start()
   expect tab.is_visible("Morning 1 of 12")
   tab.click("Wait for tomorrow")
   tab.reload()
@@ -12,4 +13,12 @@ test "waiting turns the calendar, and a reload keeps the place" {
 
 test "the shore is drawn where the bank is now" {
   expect open_tab("/").attribute(css(".shore"), "d") == "M 50 180 L 750 200"
+}
+
+test "the prologue shows once, and the rules can be read again" {
+  tab = start()
+  tab.reload()
+  expect not tab.is_visible("Take up the rope")
+  tab.click("How to play")
+  expect tab.has_text(css("dialog"), "One of the six is lying.")
 }

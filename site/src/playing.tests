@@ -1,7 +1,11 @@
 // Steps that the page tests share. They play flood 1, whose truth is in rules/plays.tests.
 import test_tabs { BrowserTab, css, open_tab, role }
 
-pub fn start() -> BrowserTab { open_tab("/") }
+pub fn start() -> BrowserTab {
+  tab = open_tab("/")
+  tab.click("Take up the rope")
+  tab
+}
 
 pub fn pass_mornings(tab: BrowserTab, count: Int) {
   for _ in 0..count { tab.click("Wait for tomorrow") }

@@ -1,16 +1,30 @@
 // The title, the calendar, and the button that ends a morning.
 import ../rules/game { last_morning, tasks_a_morning }
 import ../season
+import ./guide { HowToPlay }
+import ./new_flood { NewFlood }
 import ./sealing
 
 pub view Masthead() {
+  var shows_help = false
+  var is_choosing_flood = false
+
   <header>
     <hgroup>
       <h1>"What the Mud Remembers"</h1>
       <p>"Flood no. {season.seed}"</p>
     </hgroup>
+    <button class="link" on.click={@shows_help = true}>"How to play"</button>
+    <button
+      class={if season.now.is_over { "primary" } else { "link" }}
+      on.click={@is_choosing_flood = true}
+    >
+      "New flood"
+    </button>
   </header>
-  <Calendar/>
+  if season.has_begun { <Calendar/> }
+  if @shows_help { <HowToPlay on.close={@shows_help = false}/> }
+  if @is_choosing_flood { <NewFlood on.close={@is_choosing_flood = false}/> }
 }
 
 view Calendar() {
@@ -18,7 +32,7 @@ view Calendar() {
 
   <section class="calendar" aria-label="Calendar">
     if @game.is_over {
-      <p class="morning">"Harvest"</p>
+      <p class="morning">"Four months later"</p>
     } else {
       <div class="morning">
         "Morning {@game.morning} of {last_morning}"

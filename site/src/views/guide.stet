@@ -1,0 +1,69 @@
+// The words that teach the game: a prologue, the rules, and the map's legend.
+import widgets/dialog
+import ../art/people { Portrait, nebet }
+import ../season
+
+pub view Prologue() {
+  <article class="prologue">
+    <Portrait who={nebet} trust={70}/>
+    <p class="opening">
+      "The Nile has gone down, and the boundary stakes have gone with it. Six households are"
+      " standing in the mud, and every one of them remembers its field generously."
+    </p>
+    <p>
+      "You carry the knotted rope. Old Nebet, who painted birds on tomb walls for thirty years,"
+      " follows with her brushes. You have twelve mornings, with three tasks in each."
+    </p>
+    <Choices/>
+    <button class="primary" on.click={season.begin(season.seed)}>"Take up the rope"</button>
+  </article>
+}
+
+view Choices() {
+  <dl>
+    <dt>"Hear"</dt>
+    <dd>"a household, and its memory goes on your map. One of the six is lying."</dd>
+    <dt>"Wait"</dt>
+    <dd>
+      "and seedlings and birds give away the old lines. They never lie, but the soil is drying."
+    </dd>
+    <dt>"Measure"</dt>
+    <dd>"one sign to test a memory, or two to prove a line to both neighbors."</dd>
+    <dt>"Stake"</dt>
+    <dd>"both ends of all five boundaries. Nobody can sow until their plot is closed."</dd>
+  </dl>
+}
+
+pub view HowToPlay(on.close) {
+  <dialog.Dialog class="help" aria-label="How to play" on.close={on.close()}>
+    <div class="stack">
+      <h2 tabindex="-1" autofocus>"How to play"</h2>
+      <Choices/>
+      <p>
+        <b>"Land "</b>
+        "is counted in beds. Moving one stake by one knot hands one bed to the neighbor."
+      </p>
+      <p>
+        <b>"Harvest "</b>
+        "is four sacks a bed, times how damp the soil was at sowing. High ground dries first, and"
+        " moving a stake means sowing again. A forecast supposes that unclaimed ground is split"
+        " evenly and sown today."
+      </p>
+      <p>
+        <b>"Trust "</b>
+        "grows when you listen, prove lines and give people what they expect. They expect what"
+        " they remember, until you prove otherwise or they agree to less. Calling an honest"
+        " neighbor a liar costs dearly."
+      </p>
+      <button on.click={on.close()}>"Back to the mud"</button>
+    </div>
+  </dialog.Dialog>
+}
+
+pub view Legend() {
+  <ul class="legend">
+    <li><i class="key-memory"></i>"Someone's memory"</li>
+    <li><i class="key-truth"></i>"True old line"</li>
+    <li><i class="key-cord"></i>"Your staked line"</li>
+  </ul>
+}

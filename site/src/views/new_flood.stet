@@ -1,0 +1,36 @@
+// Choosing the seed for another game.
+import widgets/dialog
+import ../desk
+import ../rope
+import ../rules/village { Seed, last_seed }
+import ../season
+
+pub view NewFlood(on.close) {
+  var number: Int? = 1 + Random.below(last_seed)
+  live seed = if @number is some(number) { Seed.of(number) } else { none }
+
+  fn begin() {
+    season.begin(@seed else return)
+    desk.visit(:ipuy)
+    rope.carry_to(:hedge)
+    on.close()
+  }
+
+  <dialog.Dialog aria-label="Another flood" on.close={on.close()}>
+    <form on.submit={begin()}>
+      <h2>"Another flood"</h2>
+      <p>
+        "A flood's number fixes the old lines, the signs and the liar, so a friend who picks it gets"
+        " the same village. This will wash away your work on flood no. {season.seed}."
+      </p>
+      <label>"Flood number" <input inputmode="numeric" value={edit @number}/></label>
+      if @seed is none {
+        <p class="danger" role="alert">"Choose a number from 1 to {last_seed}."</p>
+      }
+      <footer>
+        <button type="button" on.click={on.close()}>"Stay here"</button>
+        <button class="primary" disabled={@seed is none}>"Let the river rise"</button>
+      </footer>
+    </form>
+  </dialog.Dialog>
+}

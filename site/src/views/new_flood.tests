@@ -1,0 +1,31 @@
+import test_tabs { css }
+import ../playing { stake, start }
+
+with test_tabs
+
+test "another flood starts afresh, with the rope put back" {
+  tab = start()
+  stake(tab, "old channel", 50, 50)
+  tab.click("New flood")
+  tab.type("Flood number", "4")
+  tab.click("Let the river rise")
+  expect tab.is_visible("Flood no. 4") and tab.is_visible("3 tasks left")
+  expect tab.count(css(".stake")) == 0
+  expect tab.attribute(css(".sign"), "transform") == "translate(610 716)"
+  tab.click("Stake")
+  expect tab.value("Knot on the north dike") == "9"
+}
+
+test "a bad number is refused, and backing out keeps the game" {
+  tab = start()
+  stake(tab, "old channel", 50, 50)
+  tab.click("New flood")
+  for number in ["", "0", "10000", "ibis"] {
+    tab.type("Flood number", number)
+    expect tab.is_disabled("Let the river rise")
+      and tab.is_visible("Choose a number from 1 to 9999.")
+  }
+
+  tab.click("Stay here")
+  expect tab.count(css(".stake")) == 2
+}
