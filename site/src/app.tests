@@ -22,3 +22,14 @@ test "the prologue shows once, and the rules can be read again" {
   tab.click("How to play")
   expect tab.has_text(css("dialog"), "One of the six is lying.")
 }
+
+test "the page and its ledger fit a phone, a tablet and a laptop" {
+  set_time_limit(120s)
+  tab = start()
+  stake(tab, "thorn hedge", 9, 9)
+  for width in [360, 820, 1100] {
+    tab.resize(width, 800)
+    expect not tab.overflows_horizontally(css("html"))
+    expect tab.bounding_box(css(".ledger table")).width <= tab.bounding_box(css(".desk")).width
+  }
+}

@@ -10,6 +10,7 @@ import ./layout { along_x, band_path, depth_y, line_path }
 pub view Sign(find: Find) {
   <g
     class="sign"
+    role="presentation"
     transform="translate({along_x(find.along)} {depth_y(find.depth)})"
     on.click={desk.show_plate(find.specimen)}
   >

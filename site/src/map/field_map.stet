@@ -1,4 +1,5 @@
-// The map, layer by layer.
+// The map, layer by layer. Whatever can be clicked or dragged here also has a control beside the
+// map, so to a screen reader it's just a picture.
 import ../desk
 import ../rope
 import ../rules/land { Boundary, Household }

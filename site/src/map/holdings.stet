@@ -14,6 +14,7 @@ pub view Holder(household: Household) {
 
   <g
     class="holder"
+    role="presentation"
     on.click={desk.visit(household)}
     style.transform="translate({along_x(5) - 52}px, {depth_y((@near + @far) / 2)}px)"
   >

@@ -13,8 +13,11 @@ pub view Stakes(boundary: Boundary) {
     rope.carry_to(boundary)
   }
 
-  <g class="stakes" data-boundary={boundary} on.click={pick_up()}>
-    if @survey.line(boundary.edge) is some(line) { <path class="cord" d={line_path(line)}/> }
+  <g class="stakes" role="presentation" on.click={pick_up()}>
+    if @survey.line(boundary.edge) is some(line) {
+      <path class="ridge" d={line_path(line)}/>
+      <path class="cord" d={line_path(line)}/>
+    }
     for dike in Dike.all {
       knot = @survey.stake(boundary, dike) else continue
       <g class="stake" transform="translate({dike_x(dike)} {knot_y(knot)})">

@@ -1,6 +1,6 @@
-.prologue { display: grid; gap: 1.1rem; justify-items: center; padding: clamp(1rem, 2.2vw, 2rem); background: var(--sheet); border: 1px solid var(--faded); --portrait: 5rem }
+.prologue { display: grid; gap: 0.8rem; justify-items: center; padding: 1.1rem 1.3rem; background: var(--sheet); border: 1px solid var(--faded); --portrait: 4rem }
 .prologue button { font-size: 1.15rem; padding: 0.6rem 2rem }
-.opening { font-size: 1.35rem; font-style: italic; text-align: center }
+.opening { font-size: 1.2rem; font-style: italic; text-align: center }
 
 dl { display: grid; grid-template-columns: auto 1fr; gap: 0.5rem 0.8rem; margin: 0; padding: 0.9rem 0; border-block: 1px solid var(--rule) }
 dt, dd { margin: 0; font-size: 1rem }
@@ -14,4 +14,4 @@ dt { font-weight: 700; color: var(--ochre); text-align: right }
 .legend i { width: 1.2rem }
 .key-memory { border-top: 2px dashed var(--nile) }
 .key-truth { border-top: 4px dotted var(--ink) }
-.key-cord { border-top: 2px solid #a07418 }
+.key-cord { height: 6px; background: #e9c887; border-block: 2px solid var(--ink) }

@@ -62,7 +62,7 @@ pub view HowToPlay(on.close) {
 
 pub view Legend() {
   <ul class="legend">
-    <li><i class="key-memory"></i>"Someone's memory"</li>
+    <li><i class="key-memory"></i>"A memory"</li>
     <li><i class="key-truth"></i>"True old line"</li>
     <li><i class="key-cord"></i>"Your staked line"</li>
   </ul>

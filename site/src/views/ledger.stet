@@ -1,6 +1,6 @@
 // Every family's land, trust and likely harvest.
 import fields
-import extra/data_table { column }
+import extra/data_table { Column, column }
 import ../art/people { look }
 import ../rules/game { Game }
 import ../rules/harvest { sacks, sacks_needed, seedbed }
@@ -38,16 +38,21 @@ fn yardstick(game: Game, household: Household) -> Int? {
   if game.has_heard(household) { expected_beds(game, household) } else { none }
 }
 
+// The rows stay in the map's order, from the river to the desert.
+fn figures(field: Str, heading: Str) -> Column {
+  column(field, heading, sortable: false, numeric: true)
+}
+
 pub view Ledger() {
   live game = season.now
   live accounts = Household.all.reversed().map(household => account(@game, household))
   live columns = [
-    column("household", "Family"),
-    column("beds", "Beds", numeric: true),
-    column("yardstick", if @game.is_over { "Had" } else { "Expects" }, numeric: true),
-    column("moisture", "Damp", numeric: true),
-    column("trust", "Trust", numeric: true),
-    column("sacks", "Harvest", numeric: true),
+    column("household", "Family", sortable: false),
+    figures("beds", "Beds"),
+    figures("yardstick", if @game.is_over { "Had" } else { "Expects" }),
+    figures("moisture", "Damp"),
+    figures("trust", "Trust"),
+    figures("sacks", "Harvest"),
   ]
   live table = data_table.table(@accounts, row => row.household.name, @columns)
 
@@ -55,7 +60,7 @@ pub view Ledger() {
     <h2>
       "Ledger "
       <small>
-        "harvest is sacks grown / needed" if not @game.is_over { ", and ≈ is a forecast" }
+        "sacks grown / needed" if not @game.is_over { "; ≈ is a forecast" }
       </small>
     </h2>
     <data_table.Table table={@table} label="Ledger" cards={false}>

@@ -3,7 +3,7 @@ hgroup { display: flex; flex-flow: row wrap; align-items: baseline; gap: 0 0.8re
 h1 { font-size: clamp(1.5rem, 2.2vw, 2rem); font-weight: 400; letter-spacing: 0; color: var(--ochre) }
 hgroup p { font-style: italic; color: var(--faded) }
 
-.calendar { grid-area: calendar; display: flex; align-items: center; gap: 0 clamp(0.7rem, 1.8vw, 1.6rem) }
+.calendar { grid-area: calendar; align-self: center; display: flex; align-items: center; gap: 0 clamp(0.7rem, 1.8vw, 1.6rem) }
 .calendar button { margin-left: auto }
 .morning, .tasks { font-weight: 700; white-space: nowrap }
 .morning { --bead: var(--gold) }
@@ -14,5 +14,11 @@ hgroup p { font-style: italic; color: var(--faded) }
 .beads .filled { background: var(--bead) }
 
 @media (width < 1100px) {
-  .calendar { position: sticky; top: 0; z-index: 5; padding: 0.5rem 0; background: var(--papyrus); border-bottom: 1px solid var(--rule) }
+  .calendar { position: sticky; align-self: start; top: 0; z-index: 5; padding: 0.5rem 0; background: var(--papyrus); border-bottom: 1px solid var(--rule) }
+}
+
+@media (width < 430px) {
+  .calendar, .calendar button { font-size: 0.9rem }
+  .calendar button { padding-inline: 0.5rem }
+  .morning i { width: 7px }
 }

@@ -3,3 +3,8 @@
 .workbench :global([role="tab"]) { flex: 1; justify-content: center; padding-inline: 0.2rem }
 .workbench :global([aria-selected="true"]) { color: var(--ochre); font-weight: 700 }
 .panel { display: block; min-height: 20.8rem; margin: 0; padding: 0.6rem 0.9rem 0.7rem }
+
+@media (width < 430px) {
+  .workbench :global([role="tab"] svg) { display: none }
+  .panel { padding-inline: 0.6rem }
+}
