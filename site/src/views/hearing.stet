@@ -1,5 +1,5 @@
 // Visiting a household: its story, its trust, and what can be said to it.
-import widgets/tooltips { HoverCard }
+import widgets/menus { Popover }
 import ../art/people { Portrait, look }
 import ../desk
 import ../rules/land { Household }
@@ -69,10 +69,8 @@ view FollowUps(household: Household) {
 }
 
 view TrustCard(household: Household) {
-  <HoverCard popup_label="Reasons for {household.title}'s trust" delay={100ms}>
-    view label() {
-      <button class="link">"Trust {trust(season.now, household)}"</button>
-    }
+  <Popover class="link" popup_label="Reasons for {household.title}'s trust">
+    view label() { "Trust {trust(season.now, household)}" }
     <ul class="reasons">
       for reason in reasons(season.now, household) {
         <li>
@@ -84,5 +82,5 @@ view TrustCard(household: Household) {
       }
     </ul>
     <small>"At {willing_trust}, anyone with nothing to hide will do as you ask."</small>
-  </HoverCard>
+  </Popover>
 }

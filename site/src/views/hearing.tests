@@ -38,8 +38,7 @@ test "the liar confesses, and the honest take offense" {
   pass_mornings(tab, 1)
   hear(tab, "Merit")
   tab.click("Call it a lie")
-  tab.hover("Trust 40")
-  wait(1s)
+  tab.click("Trust 40")
   expect tab.texts(css(".reasons b")) == ["+45", "+10", "+10", "-25"]
 }
 
