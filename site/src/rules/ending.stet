@@ -32,15 +32,14 @@ pub fn ending(village: Village, survey: Survey) -> Ending {
   claim (result == :unsown) == not survey.is_complete()
 
   // What each ending says of the stakes is so.
-  claim if result == :old_lines {
-    every boundary: Boundary {
-      every dike: Dike {
-        survey.stake(boundary, dike) is some(knot)
-          and -1 <= knot - village.old_lines[boundary.edge].at(dike) <= 1
-      }
+  spec is_all_as_it_was = every boundary: Boundary {
+    every dike: Dike {
+      survey.stake(boundary, dike) is some(knot)
+        and -1 <= knot - village.old_lines[boundary.edge].at(dike) <= 1
     }
   }
 
+  claim (result == :old_lines) == is_all_as_it_was
   claim if result is :lie_rewarded(who) | :favorite(who) {
     survey.beds(who) >= village.old_beds(who) + 5
       and (who == village.liar()) == (result is :lie_rewarded(_))

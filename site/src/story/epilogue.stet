@@ -11,7 +11,7 @@ pub table title(ending: Ending) -> Str {
   :old_lines       => "The Letter of the Mud"
   :lie_rewarded(_) => "A Lie Takes Root"
   :favorite(_)     => "A Friend with a Rope"
-  :shared          => "Six Shorter Fields"
+  :shared          => "The Loss Divided"
   :liar_pays(_)    => "The Price of a Story"
   :widow_pays      => "Downhill, Like Water"
   :scapegoat(_)    => "The Flood Moves Inland"
@@ -23,7 +23,7 @@ pub fn tale(ending: Ending) -> Text {
       + " finest sedge and poppies that I ever saw. I have drawn them all, and cannot eat the"
       + " drawings. A wrong line would have fed someone."
     :old_lines => "Every stake stands within a knot of where the old one stood. The scribe had"
-      + " never seen such work, and no court could fault it. So the river's whole bill went to"
+      + " never seen such work, and no court could fault it. So the river's bill was left with"
       + " Merit. The mud told us just what was. It never claimed to know what should be."
     :lie_rewarded(who) => "{who.title} told you a story, and you drove stakes through it. They"
       + " will dig along your line now, and things will seed there. After the next flood the mud"
@@ -34,15 +34,15 @@ pub fn tale(ending: Ending) -> Text {
     :shared => "You did not put things back as they were. You walked the lines uphill, until the"
       + " river's bite was spread across the village. The old signs came up in the wrong people's"
       + " barley, and were hoed. Next flood, the mud will remember this instead."
-    :liar_pays(who) => "{who.title} lied, and {who.title} paid the most. It makes a good story,"
-      + " and the village enjoyed it for a month. But the river took more than any one liar had to"
-      + " give, and the rest of that household had told no lies at all."
-    :widow_pays => "Your lines are not quite the old ones, and not quite new ones either. The loss"
-      + " rolled down the slope, as things do, until it came to Merit, who had nobody below her."
-      + " No one decided it. I notice that this is how it is usually done."
+    :liar_pays(who) => "{who.title} lied, and {who.title} paid well over a fair share. It makes a"
+      + " good story, and the village enjoyed it for a month. But the river took more than the"
+      + " liar had to give, and the rest of that household had told no lies at all."
+    :widow_pays => "Your lines are not quite the old ones, and not quite fair ones either. Too"
+      + " much of the loss rolled down the slope, as things do, until it came to Merit, who had"
+      + " nobody below her. I notice that this is how it is usually done."
     :scapegoat(who) => "The river took its strip from the bank, and by the time that you had"
-      + " finished, the deepest hole was in {who.title}'s field. One can forgive a river, which"
-      + " has no idea what it is doing. You had a rope."
+      + " finished, the hole had moved to {who.title}'s field. One can forgive a river, which has"
+      + " no idea what it is doing. You had a rope."
   }
 }
 

@@ -4,7 +4,5 @@ h2 { margin: 0; font-size: 1.7rem; font-weight: 400; text-align: center; outline
 .reckoning { padding: 0.4rem 0; border-block: 1px solid var(--rule); font-size: 0.93rem }
 ul { display: grid; gap: 0.25rem; margin: 0; padding: 0; --portrait: 2.1rem }
 li { display: flex; align-items: center; gap: 0.6rem; margin: 0; font-size: 0.93rem; line-height: 1.2 }
-details { margin: 0; padding: 0; border: 0 }
-summary { padding: 0 }
 
 @keyframes unroll { from { opacity: 0; translate: 0 1rem } }

@@ -8,6 +8,7 @@ import ../story/epilogue
 import ./daybook { Daybook }
 
 pub view HarvestHome() {
+  var is_reading = false
   live game = season.now
   live outcome = ending(@game.village, @game.survey)
 
@@ -24,6 +25,9 @@ pub view HarvestHome() {
       }
     </ul>
     <p class="tale">{epilogue.farewell(@game)}</p>
-    <details><summary>"Read the daybook"</summary><Daybook/></details>
+    <button class="link" aria-expanded={@is_reading} on.click={@is_reading = not @is_reading}>
+      "Nebet's daybook"
+    </button>
+    if @is_reading { <Daybook/> }
   </article>
 }

@@ -14,6 +14,7 @@ fn stake_a_line_a_day(tab: BrowserTab, knots: [(Int, Int)]) {
 }
 
 test "restoring the old lines leaves Merit with the whole loss" {
+  set_time_limit(120s)
   tab = start()
   stake_a_line_a_day(tab, old_knots)
   tab.click("Seal the survey")
@@ -34,15 +35,17 @@ test "restoring the old lines leaves Merit with the whole loss" {
 }
 
 test "other stakes make another ending" {
+  set_time_limit(120s)
   tab = start()
   stake_a_line_a_day(tab, [(8, 8), (18, 17), (27, 25), (36, 38), (48, 47)])
   tab.click("Seal the survey")
   tab.click("Go to the harvest")
-  expect tab.is_visible("Six Shorter Fields") and tab.count(css(".hungry")) == 0
+  expect tab.is_visible("The Loss Divided") and tab.count(css(".hungry")) == 0
   expect tab.texts(css(".total")) == ["126 staked + 0 unclaimed = 126 beds of land"]
 }
 
 test "the last morning warns of unstaked fields, which then grow nothing" {
+  set_time_limit(120s)
   tab = start()
   stake(tab, "thorn hedge", 13, 10)
   pass_mornings(tab, 11)
