@@ -18,7 +18,7 @@ test "the rope is dragged by an end or by its middle, and stays where it's dropp
   drag(tab, 575.0, 710.0, 740.0)
   tab.point_at(css("#map"), 400.0, 400.0)
   expect tab.texts(css(".handle text")) == ["11", "7"]
-  expect tab.value("Knot on the south dike") == "7" and tab.is_visible("3 tasks left")
+  expect tab.value("Knot on the south dike") == "7" and tab.is_visible("4 tasks left")
 }
 
 test "the rope can't be dragged into the river" {

@@ -1,4 +1,4 @@
-// A season in progress: twelve mornings, with three tasks in each.
+// A season in progress: twelve mornings, with four tasks in each.
 import ./finds { Find, is_on_old_line, season }
 import ./land { Boundary, Dike, Edge, Household, bank_edge }
 import ./survey { Survey }
@@ -6,7 +6,7 @@ import ./trust { will_share }
 import ./village { Seed, Village }
 
 pub const last_morning = 12
-pub const tasks_a_morning = 3
+pub const tasks_a_morning = 4
 
 pub type Morning = Int where 1 <= it <= last_morning
 

@@ -11,16 +11,16 @@ test "flood 1 is the village that it has always been" {
   expect (village.bank.north, village.bank.south, village.liar()) == (64, 62, :kawit)
 }
 
-test "a morning has three tasks, and the next has three more" {
-  var game = replay(1, stakes(:hedge, 10, 9) + [:work(:hear(:ipuy))])
+test "a morning has four tasks, and the next has four more" {
+  var game = replay(1, stakes(:hedge, 10, 9) + stakes(:path, 21, 20))
   expect game.refusal(:work(:hear(:nakht))) == :too_hot
   game.play(:wait)
-  expect (game.morning, game.tasks_left) == (2, 3)
+  expect (game.morning, game.tasks_left) == (2, 4)
 }
 
 test "a task that would teach nothing is refused, and costs nothing" {
   game = replay(1, [:work(:hear(:ipuy)), :work(:hear(:ipuy)), :work(:measure(:ditch))])
-  expect game.tasks_left == 2
+  expect game.tasks_left == 3
   expect game.refusal(:work(:measure(:ditch))) == :nothing_to_measure
   expect game.refusal(:work(:challenge(:kawit))) == :not_heard
 }

@@ -43,7 +43,7 @@ pub fn sacks(game: Game, household: Household) -> Int {
   game.survey.likely_beds(household) * sacks_a_bed * seedbed(game, household) / 100
 }
 
-// A household eats seven tenths of what its old field gave in a perfect year.
+// A household eats three fifths of what its old field gave in a perfect year.
 pub fn sacks_needed(game: Game, household: Household) -> Int {
-  game.village.old_beds(household) * sacks_a_bed * 7 / 10
+  game.village.old_beds(household) * sacks_a_bed * 3 / 5
 }

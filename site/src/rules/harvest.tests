@@ -9,7 +9,7 @@ test "high ground dries first" {
 test "a sown plot keeps the moisture of its sowing day" {
   game = replay(1, waits(1) + stakes(:hedge, 10, 9) + waits(8))
   expect sown_on(game, :ipuy) == 2 and sown_on(game, :nakht) is none
-  expect (sacks(game, :ipuy), sacks_needed(game, :ipuy)) == (75, 53)
+  expect (sacks(game, :ipuy), sacks_needed(game, :ipuy)) == (75, 45)
 }
 
 test "moving a stake means sowing again, in drier soil" {

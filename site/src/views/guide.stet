@@ -12,7 +12,7 @@ pub view Prologue() {
     </p>
     <p>
       "You carry the knotted rope. Old Nebet, who painted birds on tomb walls for thirty years,"
-      " follows with her brushes. You have twelve mornings, with three tasks in each."
+      " follows with her brushes. You have twelve mornings, with four tasks in each."
     </p>
     <Choices/>
     <button class="primary" on.click={season.begin(season.seed)}>"Take up the rope"</button>

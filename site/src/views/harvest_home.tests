@@ -26,7 +26,7 @@ test "restoring the old lines leaves Merit with the whole loss" {
   expect ledger(tab, "Beds") == ["16", "25", "24", "20", "22", "19"]
   expect ledger(tab, "Had") == ["34", "25", "24", "20", "22", "19"]
   expect ledger(tab, "Harvest")
-    == ["61 / 95", "96 / 70", "93 / 67", "78 / 56", "87 / 61", "76 / 53"]
+    == ["61 / 81", "96 / 60", "93 / 57", "78 / 48", "87 / 52", "76 / 45"]
   expect tab.texts(css(".ending li"))[..2] == [
     "Merit sells the ferry, and gleans in her neighbors' fields. She is always very polite to you.",
     "Kawit clears her debt, and the beer improves. Your jug is mostly Nile.",
@@ -56,6 +56,6 @@ test "the last morning warns of unstaked fields, which then grow nothing" {
   tab.click("End the season")
   tab.click("Go to the harvest")
   expect tab.is_visible("The Year of Sedge")
-  expect ledger(tab, "Harvest") == ["0 / 95", "0 / 70", "0 / 67", "0 / 56", "0 / 61", "92 / 53"]
+  expect ledger(tab, "Harvest") == ["0 / 81", "0 / 60", "0 / 57", "0 / 48", "0 / 52", "92 / 45"]
   expect tab.is_visible("One household asks for you next flood. It is a beginning.")
 }

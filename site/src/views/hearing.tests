@@ -7,7 +7,7 @@ test "hearing a household costs a task, and draws what it remembers" {
   tab = start()
   expect tab.count(css("#map .remembered")) == 0
   hear(tab, "Nakht")
-  expect tab.is_visible("2 tasks left") and tab.is_visible("Remembers 30 beds.")
+  expect tab.is_visible("3 tasks left") and tab.is_visible("Remembers 30 beds.")
   expect tab.has_text(css("blockquote"), "a spear through the thigh")
   expect tab.attribute(css("#map .remembered"), "d") == "M 50 740 L 750 760 V 600 L 50 600 Z"
   tab.click(role(:tab, "Daybook"))
@@ -17,12 +17,12 @@ test "hearing a household costs a task, and draws what it remembers" {
 test "a double click hears a household, and doesn't go on to accuse it" {
   tab = start()
   tab.double_click("Hear Ipuy")
-  expect tab.is_visible("2 tasks left") and tab.is_visible("Trust 55")
+  expect tab.is_visible("3 tasks left") and tab.is_visible("Trust 55")
 }
 
-test "a fourth task has to wait for tomorrow" {
+test "a fifth task has to wait for tomorrow" {
   tab = start()
-  for name in ["Ipuy", "Nakht", "Senet"] { hear(tab, name) }
+  for name in ["Ipuy", "Nakht", "Senet", "Kawit"] { hear(tab, name) }
   tab.click("Visit Merit")
   expect tab.is_disabled("Hear Merit")
   expect tab.attribute("Hear Merit", "data-tip") == "It's too hot for more work today."
@@ -62,5 +62,5 @@ test "a double click on a request that's refused spends one task" {
   hear(tab, "Ipuy")
   pass_mornings(tab, 7)
   tab.double_click("Ask to give up 3 beds")
-  expect tab.is_visible("2 tasks left") and tab.has_text(css("blockquote"), "pay its debts")
+  expect tab.is_visible("3 tasks left") and tab.has_text(css("blockquote"), "pay its debts")
 }

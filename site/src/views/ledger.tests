@@ -21,7 +21,7 @@ test "a sown plot keeps its harvest while the others' forecasts dry up" {
   expect ledger(tab, "Damp") == ["94%", "94%", "94%", "90%", "86%", "100%"]
   expect ledger(tab, "Trust") == ["45", "45", "45", "45", "45", "60"]
   expect ledger(tab, "Harvest")
-    == ["≈78 / 95", "≈78 / 70", "≈78 / 67", "≈75 / 56", "≈72 / 61", "84 / 53"]
-  expect tab.texts(css(".hungry")) == ["≈78 / 95"]
+    == ["≈78 / 81", "≈78 / 60", "≈78 / 57", "≈75 / 48", "≈72 / 52", "84 / 45"]
+  expect tab.texts(css(".hungry")) == ["≈78 / 81"]
   expect tab.texts(css(".total")) == ["21 staked + 105 unclaimed = 126 beds of land"]
 }

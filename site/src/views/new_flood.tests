@@ -9,7 +9,7 @@ test "another flood starts afresh, with the rope put back" {
   tab.click("New flood")
   tab.type("Flood number", "4")
   tab.click("Let the river rise")
-  expect tab.is_visible("Flood no. 4") and tab.is_visible("3 tasks left")
+  expect tab.is_visible("Flood no. 4") and tab.is_visible("4 tasks left")
   expect tab.count(css(".stake")) == 0
   expect tab.attribute(css(".sign"), "transform") == "translate(610 716)"
   tab.click("Stake")

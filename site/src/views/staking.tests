@@ -9,7 +9,7 @@ test "two stakes make a plot, which is drawn where they are" {
   expect tab.attribute(css(".plot"), "d") == "M 50 820 L 750 820 V 750 L 50 700 Z"
   expect tab.attribute(css(".stake:last-child"), "transform") == "translate(750 750)"
   expect tab.texts(css(".holder .beds")) == ["19 beds"]
-  expect tab.is_visible("1 task left") and tab.is_disabled("The north stake is in")
+  expect tab.is_visible("2 tasks left") and tab.is_disabled("The north stake is in")
 }
 
 test "the rope shows what each neighbor would get, before a task is spent" {
@@ -19,7 +19,7 @@ test "the rope shows what each neighbor would get, before a task is spent" {
   tab.click("Ipuy's line")
   expect tab.texts(css(".prospect > *"))
     == ["Ipuy: 23 beds", "expects 23", "Nakht: about 20 beds", "not yet heard"]
-  expect tab.is_visible("2 tasks left") and tab.count(css(".stake")) == 0
+  expect tab.is_visible("3 tasks left") and tab.count(css(".stake")) == 0
 }
 
 test "the rope can be laid only on lines that the player knows" {
