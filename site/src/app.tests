@@ -33,3 +33,30 @@ test "the page and its ledger fit a phone, a tablet and a laptop" {
     expect tab.bounding_box(css(".ledger table")).width <= tab.bounding_box(css(".desk")).width
   }
 }
+
+test "two tabs play one game, and share its tasks" {
+  first = start()
+  second = open_tab("/")
+  hear(first, "Ipuy")
+  hear(second, "Merit")
+  expect first.is_visible("2 tasks left") and second.is_visible("2 tasks left")
+}
+
+test "a damaged save starts over, and a forged move is ignored" {
+  tab = start()
+  stake(tab, "thorn hedge", 9, 12)
+  saved = tab.stored(:local, "season") else panic("nothing was saved")
+  tab.store(:local, "season", saved.replace("12", "9000"))
+  tab.reload()
+  expect tab.count(css(".stake")) == 1
+  tab.store(:local, "season", "mud")
+  tab.reload()
+  expect tab.is_visible("Take up the rope")
+}
+
+test "aimless clicking breaks nothing" {
+  set_time_limit(120s)
+  tab = start()
+  pass_mornings(tab, 4)
+  tab.run_random_steps(60)
+}
