@@ -17,10 +17,16 @@ main {
 .frame { border: 2px solid var(--ink); box-shadow: 0 3px 14px #4a2f1240 }
 
 @media (width < 1100px) {
-  main { grid-template: "title title" "calendar calendar" "map desk" "plates desk" 1fr / minmax(0, 1fr) minmax(0, 1fr) }
+  main {
+    grid-template: "title title" "calendar calendar" "map desk" "plates desk" 1fr / minmax(0, 1fr) minmax(0, 1fr);
+  }
+
   .map { position: static }
 }
 
 @media (width < 800px) {
-  main { grid-template: "title" "calendar" "map" "desk" "plates" / minmax(0, 1fr); padding-inline: 0.7rem }
+  main {
+    grid-template: "title" "calendar" "map" "desk" "plates" / minmax(0, 1fr);
+    padding-inline: 0.7rem;
+  }
 }

@@ -4,10 +4,25 @@
 .sign:hover .halo { opacity: 1 }
 .spot { fill: #fff; stroke: var(--ink); stroke-width: 2 }
 
-.remembered { fill-opacity: 0; stroke-width: 2; stroke-dasharray: 9 7; stroke-opacity: 0.6; pointer-events: none; transition: fill-opacity 0.3s }
+.remembered {
+  fill-opacity: 0;
+  stroke-width: 2;
+  stroke-dasharray: 9 7;
+  stroke-opacity: 0.6;
+  pointer-events: none;
+  transition: fill-opacity 0.3s;
+}
+
 .visited { fill-opacity: 0.22; stroke-width: 3; stroke-opacity: 1 }
 
-.old-line { stroke: white; stroke-width: 4.5; stroke-dasharray: 0 9; stroke-linecap: round; animation: surface 1s }
+.old-line {
+  stroke: white;
+  stroke-width: 4.5;
+  stroke-dasharray: 0 9;
+  stroke-linecap: round;
+  animation: surface 1s;
+}
+
 .lost-strip { fill: #0d2f44b0; stroke: #cfe6e0; stroke-width: 1.5; animation: surface 2s }
 .lost { font-size: 24px; font-style: italic; text-anchor: middle; fill: white }
 

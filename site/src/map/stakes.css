@@ -1,7 +1,14 @@
 .stakes { cursor: pointer }
 .ridge { stroke: var(--ink); stroke-width: 8 }
 .cord { stroke: #e9c887; stroke-width: 2.5 }
-.stake path { fill: #fbf0d2; stroke: var(--ink); stroke-width: 1.8; stroke-linejoin: round; animation: drive 0.3s ease-in }
+
+.stake path {
+  fill: #fbf0d2;
+  stroke: var(--ink);
+  stroke-width: 1.8;
+  stroke-linejoin: round;
+  animation: drive 0.3s ease-in;
+}
 
 .rope, .handle { cursor: ns-resize }
 .reach { fill: transparent; stroke: transparent; stroke-width: 34 }

@@ -13,7 +13,7 @@ pub table Cause | label: Str {
   vindication   | "You caught the lie against them"
   insult        | "You wrongly called them a liar"
   upheaval      | "You pulled up their stakes"
-  plot          | "Their plot, against what they expect"
+  plot          | "The size of their plot"
   neglect       | "You left them no plot"
 }
 

@@ -1,8 +1,32 @@
-.ending { display: grid; gap: 0.5rem; padding: 0.8rem 1rem; background: var(--sheet); border: 1px solid var(--faded); animation: unroll 1s }
-h2 { margin: 0; font-size: 1.7rem; font-weight: 400; text-align: center; outline: none; scroll-margin-top: 5rem }
+.ending {
+  display: grid;
+  gap: 0.5rem;
+  padding: 0.8rem 1rem;
+  background: var(--sheet);
+  border: 1px solid var(--faded);
+  animation: unroll 1s;
+}
+
+h2 {
+  margin: 0;
+  font-size: 1.7rem;
+  font-weight: 400;
+  text-align: center;
+  outline: none;
+  scroll-margin-top: 5rem;
+}
+
 .tale { font-style: italic }
 .reckoning { padding: 0.4rem 0; border-block: 1px solid var(--rule); font-size: 0.93rem }
 ul { display: grid; gap: 0.25rem; margin: 0; padding: 0; --portrait: 2.1rem }
-li { display: flex; align-items: center; gap: 0.6rem; margin: 0; font-size: 0.93rem; line-height: 1.2 }
+
+li {
+  display: flex;
+  align-items: center;
+  gap: 0.6rem;
+  margin: 0;
+  font-size: 0.93rem;
+  line-height: 1.2;
+}
 
 @keyframes unroll { from { opacity: 0; translate: 0 1rem } }

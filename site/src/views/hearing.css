@@ -1,5 +1,21 @@
-.doors { display: grid; grid-template-columns: repeat(6, minmax(0, 1fr)); margin-bottom: 0.5rem; --portrait: 2.8rem }
-.doors button { display: grid; gap: 0; justify-items: center; justify-content: center; padding: 0.3rem 0 0.1rem; font-size: 0.85rem; white-space: nowrap; border-bottom: 2px solid transparent }
+.doors {
+  display: grid;
+  grid-template-columns: repeat(6, minmax(0, 1fr));
+  margin-bottom: 0.5rem;
+  --portrait: 2.8rem;
+}
+
+.doors button {
+  display: grid;
+  gap: 0;
+  justify-items: center;
+  justify-content: center;
+  padding: 0.3rem 0 0.1rem;
+  font-size: 0.85rem;
+  white-space: nowrap;
+  border-bottom: 2px solid transparent;
+}
+
 .doors button:hover { background: var(--papyrus) }
 .doors [aria-pressed="true"] { background: var(--papyrus); border-color: var(--ochre) }
 

@@ -1,7 +1,20 @@
 .ledger :global(table) { font-size: 0.95rem; background: var(--sheet) }
-.ledger :global(td), .ledger :global(th) { height: auto; padding: 0.2rem 0.5rem; white-space: nowrap }
 
-.swatch { display: inline-block; width: 0.7rem; height: 0.7rem; margin-right: 0.4rem; border: 1px solid var(--ink); border-radius: 50% }
+.ledger :global(td), .ledger :global(th) {
+  height: auto;
+  padding: 0.2rem 0.5rem;
+  white-space: nowrap;
+}
+
+.swatch {
+  display: inline-block;
+  width: 0.7rem;
+  height: 0.7rem;
+  margin-right: 0.4rem;
+  border: 1px solid var(--ink);
+  border-radius: 50%;
+}
+
 .gauge { display: inline-flex; width: 2.6rem; height: 0.5rem; border: 1px solid var(--faded) }
 .gauge i { background: var(--gold); transition: width 0.5s }
 .willing i { background: var(--reed) }

@@ -10,8 +10,23 @@
   scrollbar-width: thin;
 }
 
-.thumbnail, figure { background: var(--sheet); border: 1px solid var(--faded); box-shadow: inset 0 0 0 3px var(--sheet), inset 0 0 0 4px var(--rule) }
-.thumbnail { position: relative; display: grid; gap: 0; justify-items: center; padding: 0.6rem; text-align: center; white-space: normal; line-height: 1.15 }
+.thumbnail, figure {
+  background: var(--sheet);
+  border: 1px solid var(--faded);
+  box-shadow: inset 0 0 0 3px var(--sheet), inset 0 0 0 4px var(--rule);
+}
+
+.thumbnail {
+  position: relative;
+  display: grid;
+  gap: 0;
+  justify-items: center;
+  padding: 0.6rem;
+  text-align: center;
+  white-space: normal;
+  line-height: 1.15;
+}
+
 .thumbnail:hover { background: #fffcf2 }
 .thumbnail:has(.new) { animation: arrive 0.6s }
 .thumbnail :global(svg) { width: 100%; max-width: 8.5rem; height: auto }
@@ -19,10 +34,24 @@
 .numeral, .new { position: absolute; top: 0.5rem; font-size: 0.78rem }
 .numeral { left: 0.6rem; color: var(--faded) }
 .new { right: 0.5rem; padding: 0 0.35rem 0.1rem; color: white; background: var(--ochre) }
-.blank { padding: 1.6rem 0.8rem; border: 1px dashed var(--faded); color: var(--faded); font-style: italic; text-align: center }
+
+.blank {
+  padding: 1.6rem 0.8rem;
+  border: 1px dashed var(--faded);
+  color: var(--faded);
+  font-style: italic;
+  text-align: center;
+}
 
 .plate { width: min(52rem, 94vw); max-width: none }
-.spread { display: grid; grid-template-columns: repeat(auto-fit, minmax(15rem, 1fr)); gap: 1.6rem; align-items: center }
+
+.spread {
+  display: grid;
+  grid-template-columns: repeat(auto-fit, minmax(15rem, 1fr));
+  gap: 1.6rem;
+  align-items: center;
+}
+
 figure { margin: 0; padding: 1rem }
 figure ol { margin: 0.4rem 0 0; padding-left: 2rem; list-style: lower-alpha; font-size: 0.95rem }
 li::marker { color: var(--ochre); font-style: italic }

@@ -1,17 +1,44 @@
 .staking { display: grid; gap: 0.55rem }
 
 .boundaries { display: grid; grid-template-columns: repeat(5, minmax(0, 1fr)) }
-.boundaries button { display: grid; gap: 0; place-content: space-between center; justify-items: center; padding: 0.4rem 0.1rem 0.15rem; font-size: 0.92rem; line-height: 1.15; text-align: center; white-space: normal; border-bottom: 2px solid transparent }
+
+.boundaries button {
+  display: grid;
+  gap: 0;
+  place-content: space-between center;
+  justify-items: center;
+  padding: 0.4rem 0.1rem 0.15rem;
+  font-size: 0.92rem;
+  line-height: 1.15;
+  text-align: center;
+  white-space: normal;
+  border-bottom: 2px solid transparent;
+}
+
 .boundaries button:hover { background: var(--papyrus) }
 .boundaries [aria-pressed="true"] { background: var(--papyrus); border-color: var(--ochre) }
-.sides { display: flex; gap: 2px; margin-bottom: 0.2rem; background: var(--ink); border: 1px solid var(--ink) }
+
+.sides {
+  display: flex;
+  gap: 2px;
+  margin-bottom: 0.2rem;
+  background: var(--ink);
+  border: 1px solid var(--ink);
+}
+
 .sides i { width: 1.2rem; height: 0.55rem }
 
 .guides { display: flex; flex-wrap: wrap; align-items: center; gap: 0.3rem; min-height: 2rem }
 .guides i { font-size: 0.93rem; color: var(--faded) }
 .guides [aria-pressed="true"] { background: #f2d587 }
 
-.rope-end { display: grid; grid-template-columns: minmax(0, 1fr) 10.8rem; align-items: center; gap: 0.1rem 0.7rem }
+.rope-end {
+  display: grid;
+  grid-template-columns: minmax(0, 1fr) 10.8rem;
+  align-items: center;
+  gap: 0.1rem 0.7rem;
+}
+
 .rope-end :global(button) { padding-inline: 0; white-space: nowrap }
 .rope-end label { gap: 0; margin: 0 }
 .rope-end input { width: 100% }

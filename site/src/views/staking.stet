@@ -77,7 +77,7 @@ view BoundaryButton(boundary: Boundary) {
     </span>
     {boundary.title}
     <small>
-      {@driven.with_noun("stake", "stakes")} if @driven == 2 { " ✓" }
+      if @driven == 2 { "✓ staked" } else { {@driven.with_noun("stake", "stakes")} }
     </small>
   </button>
 }
