@@ -34,9 +34,9 @@ that the page shows what the rules say, is only tested.
 | The seed fixes the old boundaries before play | No move changes the old lines, the memories, the liar or where the signs stand | A seed gives the same village each time |
 | Nature never lies | Every find is exactly on its old line | Each boundary gets two signs, far enough apart to fix it |
 | People may | | In all 9,999 floods, an honest memory of a boundary is 1 to 3 knots out, and the one lie is 5 or 6 |
-| The land adds up | Plots and unclaimed ground equal the land there is, which never changes. Stakes stay in order, with at least five knots for each plot | A stake that has room is accepted |
+| The land adds up | Plots and unclaimed ground equal the land there is, which never changes. Stakes stay in order, with at least five knots for each plot | The formula for an area, and that a stake with room is accepted |
 | Someone honest must get less | Wherever the stakes go, a household other than the liar's has less than it had | The lost strip shows itself by the ninth morning |
-| The ending follows from the stakes | A stake stays where it was last driven. The unsown ending comes exactly when a plot is missing, and the old-lines ending exactly when every stake is within a knot of the truth. Each of the others comes only if the stakes give the gain, the burden or the sharing that it's named for | Which ending wins when several fit, and that each can be reached |
+| The ending follows from the stakes | A stake stays where it was last driven. The unsown ending comes exactly when a plot is missing, and the old-lines ending exactly when every stake is within a knot of the truth. Each of the others comes only if the stakes give the gain, the burden or the sharing that it's named for | What a fair share is, which ending wins when several fit, and that each can be reached |
 | The soil dries | Every field is drier each morning than the last. A household with no plot harvests nothing | Which morning a plot counts as sown |
 
 How trust is earned is only tested. So is the game's balance: a careful scripted player feeds all

@@ -32,5 +32,6 @@ test "wading out finds the strip that the river took" {
   tab.click(role(:tab, "Measure"))
   tab.click("Wade out")
   expect tab.is_visible("The river has taken 18 beds.") and tab.is_visible("Drowned tamarisk")
+  expect tab.texts(css(".lost")) == ["Taken by the river: 18 beds"]
   expect tab.attribute(css(".lost-strip"), "d") == "M 50 180 L 750 200 V 120 L 50 80 Z"
 }

@@ -58,3 +58,12 @@ test "a stake can be picked on the map, and moved" {
   tab.click("Move the south stake")
   expect tab.texts(css(".holder .beds")) == ["29 beds"] and tab.count(css(".stake")) == 2
 }
+
+test "laying the rope on another memory leaves the staked line where it is" {
+  tab = start()
+  for name in ["Ipuy", "Nakht"] { hear(tab, name) }
+  stake(tab, "thorn hedge", 12, 7)
+  tab.click("Nakht's line")
+  expect tab.attribute(css(".strand"), "d") == "M 50 740 L 750 760"
+  expect tab.attribute(css(".cord"), "d") == "M 50 700 L 750 750"
+}
