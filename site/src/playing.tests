@@ -1,9 +1,17 @@
-// Steps that the page tests share. They play flood 1, whose truth is in rules/plays.tests.
+// Steps that the page tests share. Most play flood 1, whose truth is in rules/plays.tests.
 import test_tabs { BrowserTab, css, open_tab, role }
 
 pub fn start() -> BrowserTab {
   tab = open_tab("/")
   tab.click("Take up the rope")
+  tab
+}
+
+pub fn start_flood(number: Int) -> BrowserTab {
+  tab = open_tab("/")
+  tab.click("New flood")
+  tab.type("Flood number", "{number}")
+  tab.click("Let the river rise")
   tab
 }
 

@@ -44,6 +44,7 @@ pub type Refusal =
   | too_close(Edge)
 
 pub type Game {
+  pub readonly seed: Seed,
   pub readonly village: Village,
   pub readonly survey: Survey,
   pub readonly morning: Morning = 1,
@@ -53,12 +54,20 @@ pub type Game {
   all_finds: List<Find>,
 }
   claim 0 <= @tasks_left <= tasks_a_morning
+  // The truth is the seed's, however the game was come by.
+  claim identical(@village, Village(@seed)) and identical(@all_finds, season(@seed, @village))
   claim @survey.bank() == @village.bank
   claim every find in @all_finds { is_on_old_line(find, @village) }
 
 pub fn Game.new(seed: Seed) -> Game {
+  claim result.seed == seed and result.village == Village(seed)
+  claim result.morning == 1 and result.tasks_left == 4 and not result.is_over
+  claim every boundary: Boundary {
+    every dike: Dike { result.survey.stake(boundary, dike) is none }
+  }
+
   village = Village(seed)
-  Game { survey: Survey(village.bank), all_finds: season(seed, village), village }
+  Game { seed, survey: Survey(village.bank), all_finds: season(seed, village), village }
 }
 
 // Why the move can't be made now, or none if it can.
@@ -88,6 +97,7 @@ fn Game.objection(self, task: Task) -> Refusal? {
 // Makes the move, unless it's refused.
 pub fn Game.play(edit self, move: Move) {
   // Nothing that the player does changes the truth, or what the mud will show.
+  claim @seed == old @seed
   claim identical(@village, old @village) and identical(@all_finds, old @all_finds)
   claim if old @is_over or old @refusal(move) is not none { identical(self, old self) }
 
@@ -135,6 +145,8 @@ fn Game.outcome(self, task: Task) -> Event {
 }
 
 pub fn replay(seed: Seed, moves: [Move]) -> Game {
+  claim result.seed == seed and result.village == Village(seed)
+
   var game = Game(seed)
   for move in moves { game.play(move) }
   game

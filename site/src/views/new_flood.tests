@@ -1,5 +1,5 @@
 import test_tabs { css }
-import ../playing { stake, start }
+import ../playing { stake, start, start_flood }
 
 with test_tabs
 
@@ -14,6 +14,15 @@ test "another flood starts afresh, with the rope put back" {
   expect tab.attribute(css(".sign"), "transform") == "translate(610 716)"
   tab.click("Stake")
   expect tab.value("Knot on the north dike") == "9"
+}
+
+test "a chosen flood keeps its village through moves and a reload" {
+  tab = start_flood(4)
+  stake(tab, "thorn hedge", 8, 11)
+  tab.reload()
+  expect tab.is_visible("Flood no. 4")
+  expect tab.attribute(css(".shore"), "d") == "M 50 230 L 750 210"
+  expect tab.texts(css(".total")) == ["19 staked + 101 unclaimed = 120 beds of land"]
 }
 
 test "a bad number is refused, and backing out keeps the game" {
