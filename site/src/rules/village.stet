@@ -29,6 +29,28 @@ pub type Village {
   claim beds_between(@bank, @old_lines[bank_edge])
     > beds_between(@old_lines[@lie.edge - 1], @old_lines[@lie.edge]) - 2 * narrowest_plot
   claim @old_lines[0] == Line { north: 0, south: 0 }
+  // The old fields lay in order, and each was wide enough to plow.
+  claim every edge in 1..=bank_edge {
+    every dike: Dike {
+      7 <= @old_lines[edge].at(dike) - @old_lines[edge - 1].at(dike) <= 21
+    }
+  }
+  // The river took its strip from Merit's field alone, and left her a plot.
+  claim every dike: Dike {
+    @old_lines[bank_edge - 1].at(dike) + 7 <= @bank.at(dike) <= @old_lines[bank_edge].at(dike) - 7
+  }
+  claim @disputes.size == Boundary.all.size
+  claim every boundary: Boundary {
+    is_generous(@disputes[boundary.edge - 1], @old_lines[boundary.edge], boundary == @lie)
+  }
+
+spec fn is_generous(told: Dispute, truth: Line, is_lie: Bool) -> Bool {
+  every dike: Dike {
+    gain = told.inland.at(dike) - truth.at(dike)
+    1 <= truth.at(dike) - told.riverward.at(dike) <= 3
+      and if is_lie { 5 <= gain <= 6 } else { 1 <= gain <= 3 }
+  }
+}
 
 pub fn Village.new(seed: Seed) -> Village {
   var rng = random.new(seed)
@@ -63,6 +85,8 @@ fn strip_width(edit rng: Rng, liars_width: Int) -> Int {
 
 // Each neighbor pushes the line into the other's field.
 fn dispute(edit rng: Rng, old_line: Line, is_lie: Bool) -> Dispute {
+  claim is_generous(result, old_line, is_lie)
+
   (least, most) = if is_lie {
     (fondest_memory + 2, fondest_memory + 3)
   } else {
@@ -83,13 +107,31 @@ fn shifted(edit rng: Rng, line: Line, least: Int, most: Int) -> Line {
   }
 }
 
-pub fn Village.liar(self) -> Household { @lie.inland }
+pub fn Village.liar(self) -> Household {
+  claim result != :merit
+
+  @lie.inland
+}
 
 // Where a household says that one of its two edges ran. Nobody disputes the desert or the river.
 pub fn Village.memory(self, household: Household, edge: Edge) -> Line {
   if edge == 0 or edge == bank_edge { return @old_lines[edge] }
   told = @disputes[edge - 1]
   if edge == household.river_edge { told.inland } else { told.riverward }
+}
+
+// Everyone remembers generously: by 1 to 3 knots, but for the liar's one lie, which is 5 or 6.
+pub proof fn people_may_lie(village: Village, boundary: Boundary, who: Household, dike: Dike) {
+  require boundary.borders(who)
+
+  spec error =
+    village.memory(who, boundary.edge).at(dike) - village.old_lines[boundary.edge].at(dike)
+  spec gain = if who == boundary.inland { error } else { -error }
+  claim if who == village.liar() and boundary == village.lie {
+    5 <= gain <= 6
+  } else {
+    1 <= gain <= 3
+  }
 }
 
 pub fn Village.remembered_beds(self, household: Household) -> Int {
@@ -117,6 +159,12 @@ fn Village.shared_knot(self, edge: Edge, dike: Dike) -> Int {
 
 // The beds that a household gives up if all six share the loss.
 pub fn Village.share_of_loss(self, household: Household) -> Int {
+  claim result >= 2
+
   @old_beds(household)
     - beds_between(@shared_line(household.inland_edge), @shared_line(household.river_edge))
+}
+
+pub proof fn shares_make_up_the_loss(village: Village) {
+  claim Household.all.sum(who => village.share_of_loss(who)) == village.lost_beds()
 }
