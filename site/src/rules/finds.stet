@@ -24,6 +24,7 @@ pub data Find { key specimen: Specimen, morning: Int, along: Int, depth: Int }
 // Every find of the season, in the order that they appear.
 pub fn season(seed: Seed, village: Village) -> List<Find> {
   claim every find in result { is_on_old_line(find, village) }
+  claim is_whole_season(result)
 
   var rng = random.stream(seed, 1)
   var finds = List<Find>()
@@ -45,6 +46,30 @@ pub fn season(seed: Seed, village: Village) -> List<Find> {
 pub spec fn is_on_old_line(find: Find, village: Village) -> Bool {
   line = village.old_lines[find.specimen.edge]
   0 < find.along < 10 and find.depth - 10 * line.north == (line.south - line.north) * find.along
+}
+
+// Each specimen comes up once, at most a day after its earliest, and one is there from the start.
+// Two signs of one edge are far enough apart to fix it.
+pub spec fn is_whole_season(finds: [Find]) -> Bool {
+  (every specimen: Specimen {
+    any find in finds { find.specimen == specimen }
+  })
+    and has_no_repeats(finds)
+    and (every find in finds { 0 <= find.morning - find.specimen.earliest <= 1 })
+    and (any find in finds { find.morning == 1 })
+    and every one in finds {
+      every other in finds {
+        if one.specimen != other.specimen and one.specimen.edge == other.specimen.edge {
+          one.along - other.along >= 4 or other.along - one.along >= 4
+        }
+      }
+    }
+}
+
+pub spec fn has_no_repeats(finds: [Find]) -> Bool {
+  every later in 0..finds.size {
+    every earlier in 0..later { finds[earlier].specimen != finds[later].specimen }
+  }
 }
 
 test "two signs of a boundary are far enough apart to fix it" (seed: Seed) {

@@ -1,5 +1,5 @@
 // A season in progress: twelve mornings, with four tasks in each.
-import ./finds { Find, is_on_old_line, season }
+import ./finds { Find, Specimen, has_no_repeats, is_on_old_line, is_whole_season, season }
 import ./land { Boundary, Dike, Edge, Household, bank_edge }
 import ./survey { Survey }
 import ./trust { will_share }
@@ -58,6 +58,8 @@ pub type Game {
   claim identical(@village, Village(@seed)) and identical(@all_finds, season(@seed, @village))
   claim @survey.bank() == @village.bank
   claim every find in @all_finds { is_on_old_line(find, @village) }
+  claim is_whole_season(@all_finds)
+  claim every entry in @daybook { entry.morning <= @morning }
 
 pub fn Game.new(seed: Seed) -> Game {
   claim result.seed == seed and result.village == Village(seed)
@@ -100,6 +102,9 @@ pub fn Game.play(edit self, move: Move) {
   claim @seed == old @seed
   claim identical(@village, old @village) and identical(@all_finds, old @all_finds)
   claim if old @is_over or old @refusal(move) is not none { identical(self, old self) }
+
+  // A sign that has shown stays, in the same place and with the same date.
+  claim every find in old @finds() { @finds().has(find) }
 
   // A stake is where it was last driven, and nothing else ever moves one.
   claim every boundary: Boundary {
@@ -166,9 +171,26 @@ pub fn Game.has_challenged(self, household: Household) -> Bool {
 pub fn Game.finds(self) -> List<Find> {
   claim every find in result { is_on_old_line(find, @village) }
 
+  // A sign shows exactly when its morning has come, and only once.
+  claim every find in result { find.morning <= @morning }
+  claim every due in @all_finds {
+    @as_found(due).morning > @morning or result.has(@as_found(due))
+  }
+
+  claim every find in result {
+    any due in @all_finds { find == @as_found(due) }
+  }
+
+  claim has_no_repeats(result)
+  claim every index in 1..result.size { result[index - 1].morning <= result[index].morning }
+
   sounding = @daybook.first_where(entry => entry.event == :sounded_river)
   var found = List<Find>()
-  for find in @all_finds {
+  for index, find in @all_finds {
+    invariant every due in @all_finds[..index] {
+      @as_found(due).morning > @morning or found.has(@as_found(due))
+    }
+
     if find.specimen.edge == bank_edge and sounding is some(entry) {
       found.push(Find { ..find, morning: entry.morning })
     } else if find.morning <= @morning {
@@ -179,7 +201,33 @@ pub fn Game.finds(self) -> List<Find> {
   found.sorted_by(find => find.morning)
 }
 
+// One of the season's finds, dated by the sounding if that's what brought it up.
+pub spec fn Game.as_found(self, due: Find) -> Find {
+  if due.specimen != :tamarisk { return due }
+  sounding = @daybook.first_where(entry => entry.event == :sounded_river) else return due
+  Find { ..due, morning: sounding.morning }
+}
+
+// The same from the player's side. The mud is never blank, gives nothing away early, and has
+// said all that it knows by the ninth morning.
+pub proof fn signs_keep_their_time(game: Game, specimen: Specimen) {
+  spec is_showing = game.finds().any(find => find.specimen == specimen)
+  spec is_sounded = specimen == :tamarisk and game.has_happened(:sounded_river)
+  claim not game.finds().is_empty()
+  claim if game.morning < specimen.earliest and not is_sounded { not is_showing }
+  claim if game.morning > specimen.earliest or game.morning >= 9 or is_sounded { is_showing }
+
+  due = game.all_finds.first_where(find => find.specimen == specimen) else return
+  prove game.as_found(due).specimen == specimen
+  prove if game.morning > specimen.earliest or is_sounded {
+    game.as_found(due).morning <= game.morning
+  }
+}
+
 pub fn Game.finds_on(self, boundary: Boundary) -> List<Find> {
+  claim has_no_repeats(result)
+  claim every find in result { find.specimen.edge == boundary.edge and @all_finds.has(find) }
+
   @finds().filter(find => find.specimen.edge == boundary.edge)
 }
 
@@ -196,5 +244,25 @@ pub fn Game.is_measured(self, find: Find) -> Bool {
 
 // Two measured points fix a straight line.
 pub fn Game.is_proved(self, boundary: Boundary) -> Bool {
+  // The truth is given away only for a measuring that was made once both signs were up.
+  claim if result {
+    every due in @all_finds {
+      due.specimen.edge != boundary.edge or any entry in @daybook {
+        entry.event == :measured(boundary) and entry.morning >= due.morning
+      }
+    }
+  }
+
+  // An edge has only two specimens, so two different ones are all that there are.
+  spec measured = @finds_on(boundary).filter(find => @is_measured(find))
+  prove has_no_repeats(measured)
+  prove every find in measured { find.specimen.edge == boundary.edge and @all_finds.has(find) }
+  prove if measured.size == 2 { measured[0].specimen != measured[1].specimen }
+  prove if measured.size == 2 {
+    every due in @all_finds {
+      due.specimen.edge != boundary.edge or due == measured[0] or due == measured[1]
+    }
+  }
+
   @finds_on(boundary).count(find => @is_measured(find)) == 2
 }
