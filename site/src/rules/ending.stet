@@ -39,10 +39,17 @@ pub fn ending(village: Village, survey: Survey) -> Ending {
     }
   }
 
+  // Both stakes of the line that was lied about have left the truth, on the side of the lie.
+  spec follows_the_story = every dike: Dike {
+    truth = village.old_lines[village.lie.edge].at(dike)
+    story = village.memory(village.liar(), village.lie.edge).at(dike)
+    survey.stake(village.lie, dike) is some(knot) and knot > truth + 1 and story > truth + 1
+  }
+
   claim (result == :old_lines) == is_all_as_it_was
   claim if result is :lie_rewarded(who) | :favorite(who) {
     survey.beds(who) >= village.old_beds(who) + 5
-      and (who == village.liar()) == (result is :lie_rewarded(_))
+      and (who == village.liar() and follows_the_story) == (result is :lie_rewarded(_))
   }
 
   claim if result == :shared {
@@ -62,7 +69,8 @@ pub fn ending(village: Village, survey: Survey) -> Ending {
 
   luckiest = Household.all.min_by(who => loss(village, survey, who)) else panic("there are six")
   if loss(village, survey, luckiest) <= -windfall {
-    return if luckiest == village.liar() { :lie_rewarded(luckiest) } else { :favorite(luckiest) }
+    is_by_lying = luckiest == village.liar() and is_lie_staked(village, survey)
+    return if is_by_lying { :lie_rewarded(luckiest) } else { :favorite(luckiest) }
   }
 
   bearer = Household.all.max_by(who => burden(village, survey, who)) else panic("there are six")
@@ -76,6 +84,14 @@ fn is_restored(village: Village, survey: Survey, boundary: Boundary) -> Bool {
   staked = survey.line(boundary.edge) else return false
   truth = village.old_lines[boundary.edge]
   (staked.north - truth.north).abs() <= 1 and (staked.south - truth.south).abs() <= 1
+}
+
+// Whether both stakes are more than a knot out toward the lie. They needn't go all the way, since
+// the river may leave room for only two knots of a lie about the old channel.
+fn is_lie_staked(village: Village, survey: Survey) -> Bool {
+  staked = survey.line(village.lie.edge) else return false
+  truth = village.old_lines[village.lie.edge]
+  staked.north - truth.north > 1 and staked.south - truth.south > 1
 }
 
 // The households that told no lie, and have less than they had.

@@ -25,3 +25,18 @@ test "cutting the liar to the bone still leaves Merit short" {
   game = replay(1, line_a_day([(10, 9), (21, 20), (32, 29), (42, 43), (47, 48)]))
   expect game.survey.beds(:kawit) == 10 and honest_losers(game.village, game.survey) == [:merit]
 }
+
+// Kawit's lie is that the channel ran from knot 62 to knot 59, and not from 56 to 54. In each of
+// these she also gains six beds across the temple ditch, which she told no lie about.
+test "a liar's gain is a lie taking root only if the stakes follow the lie" {
+  (channel, expected) = each(
+    ((56, 54), Ending.favorite(:kawit)),
+    ((55, 54), Ending.favorite(:kawit)),
+    ((57, 55), Ending.favorite(:kawit)),
+    ((59, 55), Ending.favorite(:kawit)),
+    ((57, 57), Ending.favorite(:kawit)),
+    ((58, 56), Ending.lie_rewarded(:kawit)),
+  )
+
+  expect ending_of([(10, 9), (21, 20), (32, 29), (39, 40), channel]) == expected
+}

@@ -44,6 +44,16 @@ test "other stakes make another ending" {
   expect tab.texts(css(".total")) == ["126 staked + 0 unclaimed = 126 beds of land"]
 }
 
+test "a liar who gains across an honest line is a favorite, and no lie takes root" {
+  set_time_limit(120s)
+  tab = start()
+  stake_a_line_a_day(tab, [(10, 9), (21, 20), (32, 29), (39, 40), (56, 54)])
+  tab.click("Seal the survey")
+  tab.click("Go to the harvest")
+  expect tab.texts(css(".ending h2")) == ["A Friend with a Rope"]
+  expect tab.has_text(css(".ending"), "Kawit came out with a good deal more.")
+}
+
 test "the last morning warns of unstaked fields, which then grow nothing" {
   set_time_limit(120s)
   tab = start()
