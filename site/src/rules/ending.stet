@@ -30,6 +30,7 @@ fn burden(village: Village, survey: Survey, household: Household) -> Int {
 
 pub fn ending(village: Village, survey: Survey) -> Ending {
   claim (result == :unsown) == not survey.is_complete()
+  claim never panics
 
   // What each ending says of the stakes is so.
   spec is_all_as_it_was = every boundary: Boundary {
@@ -102,6 +103,7 @@ pub fn honest_losers(village: Village, survey: Survey) -> List<Household> {
 
   // Wherever the stakes go, someone honest must get less.
   claim if survey.bank() == village.bank { not result.is_empty() }
+  claim never panics
 
   Household.all.filter(who => who != village.liar() and loss(village, survey, who) > 0)
 }

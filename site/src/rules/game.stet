@@ -152,6 +152,9 @@ fn Game.outcome(self, task: Task) -> Event {
 pub fn replay(seed: Seed, moves: [Move]) -> Game {
   claim result.seed == seed and result.village == Village(seed)
 
+  // A save may have been forged, so this holds for any moves at all.
+  claim never panics
+
   var game = Game(seed)
   for move in moves { game.play(move) }
   game

@@ -34,6 +34,7 @@ pub fn seedbed(game: Game, household: Household) -> Int {
 
 // Until a plot is staked, this is a forecast: an even part of the unclaimed ground, sown today.
 pub fn sacks(game: Game, household: Household) -> Int {
+  claim never panics
   claim if game.is_over and not game.survey.has_plot(household) { result == 0 }
   claim if game.survey.has_plot(household) {
     result == game.survey.beds(household) * 4 * seedbed(game, household) / 100

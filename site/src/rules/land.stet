@@ -11,6 +11,9 @@ pub const bank_edge = 6
 // A plow team needs this many knots to turn in, so no plot may be narrower.
 pub const narrowest_plot = 5
 
+// No bank is further from the desert than this, which is as far as the map reaches.
+pub const farthest_bank = 80
+
 pub table Household | title: Str | inland_edge: Edge | river_edge: Edge {
   ipuy              | "Ipuy"     | 0                 | 1
   nakht             | "Nakht"    | 1                 | 2

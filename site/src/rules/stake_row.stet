@@ -1,9 +1,9 @@
 // The stakes along one dike.
-import ./land { Boundary, Edge, bank_edge, narrowest_plot }
+import ./land { Boundary, Edge, bank_edge, farthest_bank, narrowest_plot }
 
 // The knot at which each edge is marked, if it is. The desert and the bank mark themselves.
 pub type StakeRow { pub readonly marks: [Int?; 7] }
-  claim @marks[0] == 0 and @marks[bank_edge] is not none
+  claim @marks[0] == 0 and @marks[bank_edge] is some(bank) and bank <= farthest_bank
   // The marks are in order, with room for a plow in every plot between them, staked or not.
   claim every far in 0..=bank_edge {
     every near in 0..far {
@@ -14,7 +14,7 @@ pub type StakeRow { pub readonly marks: [Int?; 7] }
   }
 
 pub fn StakeRow.new(bank: Int) -> StakeRow {
-  require bank >= narrowest_plot * bank_edge
+  proved require narrowest_plot * bank_edge <= bank <= farthest_bank
 
   StakeRow { marks: [0, none, none, none, none, none, bank] }
 }
@@ -42,6 +42,8 @@ pub fn StakeRow.drive(edit self, boundary: Boundary, knot: Int) {
 
 // Where the edge is marked, or else where it would fall if the gap that it's in were split evenly.
 pub fn StakeRow.estimate(self, edge: Edge) -> Int {
+  claim 0 <= result <= farthest_bank
+
   if @marks[edge] is some(mark) { return mark }
   near = @marks[..edge].find_last_where(mark => mark is not none) else panic("no desert")
   far = edge + (@marks[edge..].find_where(mark => mark is not none) else panic("no bank"))

@@ -1,5 +1,7 @@
 // The stakes that have been driven, and the plots that they make.
-import ./land { Boundary, Dike, Edge, Household, Line, bank_edge, beds_between, narrowest_plot }
+import ./land {
+  Boundary, Dike, Edge, Household, Line, bank_edge, beds_between, farthest_bank, narrowest_plot,
+}
 import ./stake_row { StakeRow }
 
 const desert = Line { north: 0, south: 0 }
@@ -7,6 +9,7 @@ const desert = Line { north: 0, south: 0 }
 pub type Survey { north: StakeRow, south: StakeRow }
 
 pub fn Survey.new(bank: Line) -> Survey {
+  proved require every dike: Dike { narrowest_plot * bank_edge <= bank.at(dike) <= farthest_bank }
   claim result.bank() == bank
 
   Survey { north: StakeRow(bank.north), south: StakeRow(bank.south) }
@@ -95,6 +98,7 @@ pub fn Survey.likely_beds(self, household: Household) -> Int {
 pub fn Survey.unclaimed(self) -> Int {
   claim Household.all.sum(household => @beds(household)) + result == @land()
   claim result >= 0 and (result == 0) == @is_complete()
+  claim never panics
 
   var beds = 0, last_edge = 0, last_line = desert
   for edge in 1..=bank_edge {

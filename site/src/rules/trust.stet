@@ -1,6 +1,6 @@
 // What each household expects, and what it thinks of the surveyor.
 import ./game { Game }
-import ./land { Edge, Household, Line, beds_between }
+import ./land { Dike, Edge, Household, Line, beds_between, farthest_bank }
 
 // A household with this much trust will give up land when it's asked to.
 pub const willing_trust = 60
@@ -21,16 +21,22 @@ pub data Reason { key cause: Cause, points: Int }
 
 pub fn trust(game: Game, household: Household) -> Int {
   claim 0 <= result <= 100
+  claim never panics
 
   reasons(game, household).sum(reason => reason.points).clamp(0, 100)
 }
 
 pub fn reasons(game: Game, household: Household) -> List<Reason> {
+  claim result.size <= Cause.all.size
+  claim every reason in result { -2 * game.daybook.size - 45 <= reason.points <= 45 }
+
   all = Cause.all.map(cause => Reason { cause, points: points(game, household, cause) })
   all.filter(reason => reason.points != 0)
 }
 
 fn points(game: Game, household: Household, cause: Cause) -> Int {
+  claim -2 * game.daybook.size - 45 <= result <= 45
+
   lie = game.village.lie
   match cause {
     :office => 45
@@ -64,6 +70,8 @@ pub fn expected_beds(game: Game, household: Household) -> Int {
 }
 
 fn believed_line(game: Game, household: Household, edge: Edge) -> Line {
+  claim every dike: Dike { 0 <= result.at(dike) <= farthest_bank }
+
   is_proved =
     household.boundaries().any(boundary => boundary.edge == edge and game.is_proved(boundary))
   is_confessed = edge == household.river_edge and game.has_happened(:confessed(household))

@@ -1,6 +1,8 @@
 // What is true of a village before play begins. All of it follows from the seed.
 import random { Rng }
-import ./land { Boundary, Dike, Edge, Household, Line, bank_edge, beds_between, narrowest_plot }
+import ./land {
+  Boundary, Dike, Edge, Household, Line, bank_edge, beds_between, farthest_bank, narrowest_plot,
+}
 
 pub const last_seed = 9999
 
@@ -39,6 +41,7 @@ pub type Village {
   claim every dike: Dike {
     @old_lines[bank_edge - 1].at(dike) + 7 <= @bank.at(dike) <= @old_lines[bank_edge].at(dike) - 7
   }
+  claim every dike: Dike { @old_lines[bank_edge].at(dike) <= farthest_bank }
   claim @disputes.size == Boundary.all.size
   claim every boundary: Boundary {
     is_generous(@disputes[boundary.edge - 1], @old_lines[boundary.edge], boundary == @lie)
@@ -53,6 +56,8 @@ spec fn is_generous(told: Dispute, truth: Line, is_lie: Bool) -> Bool {
 }
 
 pub fn Village.new(seed: Seed) -> Village {
+  claim never panics
+
   var rng = random.new(seed)
   var old_lines = [Line { north: 0, south: 0 }; 7]
   for edge in 1..bank_edge {
@@ -159,7 +164,7 @@ fn Village.shared_knot(self, edge: Edge, dike: Dike) -> Int {
 
 // The beds that a household gives up if all six share the loss.
 pub fn Village.share_of_loss(self, household: Household) -> Int {
-  claim result >= 2
+  claim 2 <= result <= @lost_beds() - 10
 
   @old_beds(household)
     - beds_between(@shared_line(household.inland_edge), @shared_line(household.river_edge))
