@@ -1,7 +1,8 @@
 // How the story ends. It sees only the truth and the stakes, so nothing else can sway it.
+import ./ending_terms { gain, is_all_as_it_was, is_believed, is_earned }
 import ./land { Boundary, Dike, Household }
 import ./survey { Survey }
-import ./village { Village }
+import ./village { Village, shares_make_up_the_loss }
 
 // A gain of this many beds is too large to be a slip of the rope.
 const windfall = 5
@@ -21,6 +22,8 @@ pub type Ending =
 
 // The beds that a household has lost since last year. It's negative if they've gained.
 pub fn loss(village: Village, survey: Survey, household: Household) -> Int {
+  claim if survey.has_plot(household) { result == -gain(village, survey, household) }
+
   village.old_beds(household) - survey.beds(household)
 }
 
@@ -29,28 +32,16 @@ fn burden(village: Village, survey: Survey, household: Household) -> Int {
 }
 
 pub fn ending(village: Village, survey: Survey) -> Ending {
-  claim (result == :unsown) == not survey.is_complete()
+  // Any stakes earn exactly one ending, and that's the one that they get.
+  claim every outcome: Ending { (result == outcome) == is_earned(village, survey, outcome) }
   claim never panics
 
   // What each ending says of the stakes is so.
-  spec is_all_as_it_was = every boundary: Boundary {
-    every dike: Dike {
-      survey.stake(boundary, dike) is some(knot)
-        and -1 <= knot - village.old_lines[boundary.edge].at(dike) <= 1
-    }
-  }
-
-  // Both stakes of the line that was lied about have left the truth, on the side of the lie.
-  spec follows_the_story = every dike: Dike {
-    truth = village.old_lines[village.lie.edge].at(dike)
-    story = village.memory(village.liar(), village.lie.edge).at(dike)
-    survey.stake(village.lie, dike) is some(knot) and knot > truth + 1 and story > truth + 1
-  }
-
-  claim (result == :old_lines) == is_all_as_it_was
+  claim (result == :unsown) == not survey.is_complete()
+  claim (result == :old_lines) == is_all_as_it_was(village, survey)
   claim if result is :lie_rewarded(who) | :favorite(who) {
     survey.beds(who) >= village.old_beds(who) + 5
-      and (who == village.liar() and follows_the_story) == (result is :lie_rewarded(_))
+      and is_believed(village, survey, who) == (result is :lie_rewarded(_))
   }
 
   claim if result == :shared {
@@ -68,6 +59,7 @@ pub fn ending(village: Village, survey: Survey) -> Ending {
   if not survey.is_complete() { return :unsown }
   if Boundary.all.all(boundary => is_restored(village, survey, boundary)) { return :old_lines }
 
+  prove every who: Household { loss(village, survey, who) == -gain(village, survey, who) }
   luckiest = Household.all.min_by(who => loss(village, survey, who)) else panic("there are six")
   if loss(village, survey, luckiest) <= -windfall {
     is_by_lying = luckiest == village.liar() and is_lie_staked(village, survey)
@@ -78,6 +70,40 @@ pub fn ending(village: Village, survey: Survey) -> Ending {
   if burden(village, survey, bearer) <= tolerable_burden { return :shared }
   if bearer == village.liar() { return :liar_pays(bearer) }
   if bearer == :merit { :widow_pays } else { :scapegoat(bearer) }
+}
+
+// No tale blames the surveyor for a loss that nobody bore, or praises a sharing that didn't happen.
+pub proof fn tales_are_true(village: Village, survey: Survey) {
+  require survey.bank() == village.bank
+
+  spec outcome = ending(village, survey)
+  claim if outcome == :unsown { survey.unclaimed() > 0 }
+  claim if outcome == :old_lines { loss(village, survey, :merit) >= village.lost_beds() - 2 }
+  claim if outcome == :shared { loss(village, survey, :merit) <= village.lost_beds() - 7 }
+  claim if outcome is :liar_pays(who) { loss(village, survey, who) < village.lost_beds() }
+  claim if outcome is :liar_pays(who) | :scapegoat(who) { loss(village, survey, who) >= 6 }
+  claim if outcome == :widow_pays { loss(village, survey, :merit) >= 6 }
+}
+
+pub proof fn a_shared_loss_falls_on_more_than_two(
+  village: Village,
+  survey: Survey,
+  one: Household,
+  other: Household,
+) {
+  require ending(village, survey) == :shared and one != other
+  claim loss(village, survey, one) + loss(village, survey, other) < village.lost_beds()
+
+  shares_make_up_the_loss(village)
+
+  // The other four shares come to at least eight beds, and the two may take on only six of them.
+  prove village.share_of_loss(:ipuy) >= 2 and village.share_of_loss(:nakht) >= 2
+  prove village.share_of_loss(:senet) >= 2 and village.share_of_loss(:userhat) >= 2
+  prove village.share_of_loss(:kawit) >= 2 and village.share_of_loss(:merit) >= 2
+  prove village.share_of_loss(one) + village.share_of_loss(other) <= village.lost_beds() - 8 by {
+    cases one
+    cases other
+  }
 }
 
 // Whether both stakes are within a knot of where the old ones stood.
