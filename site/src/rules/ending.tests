@@ -40,3 +40,8 @@ test "a liar's gain is a lie taking root only if the stakes follow the lie" {
 
   expect ending_of([(10, 9), (21, 20), (32, 29), (39, 40), channel]) == expected
 }
+
+test "of two who gain alike, the one nearer the desert is named, though the other's lie is staked" {
+  expect ending_of([(13, 11), (21, 20), (32, 29), (42, 43), (59, 56)]) == :favorite(:ipuy)
+  expect ending_of([(13, 11), (21, 20), (32, 29), (42, 43), (59, 57)]) == :lie_rewarded(:kawit)
+}
