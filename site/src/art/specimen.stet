@@ -4,7 +4,13 @@ import ./animals
 import ./plants
 
 pub view SpecimenDrawing(specimen: Specimen) {
-  <g stroke="#2f2216" stroke-width="0.8" stroke-linejoin="round" stroke-linecap="round">
+  <g
+    data-specimen={specimen}
+    stroke="#2f2216"
+    stroke-width="0.8"
+    stroke-linejoin="round"
+    stroke-linecap="round"
+  >
     match specimen {
       :acacia => <plants.Acacia/>
       :hoopoe => <animals.Hoopoe/>

@@ -43,7 +43,11 @@ pub view OldLines() {
 
   for boundary in Boundary.all {
     if @game.is_proved(boundary) or @game.is_over {
-      <path class="old-line" d={line_path(@game.village.old_lines[boundary.edge])}/>
+      <path
+        class="old-line"
+        data-line={boundary}
+        d={line_path(@game.village.old_lines[boundary.edge])}
+      />
     }
   }
 }
