@@ -60,6 +60,14 @@ pub type Game {
   claim every find in @all_finds { is_on_old_line(find, @village) }
   claim is_whole_season(@all_finds)
   claim every entry in @daybook { entry.morning <= @morning }
+  // Only the liar ever confesses, and only the honest are insulted.
+  claim every entry in @daybook {
+    match entry.event {
+      :confessed(who) => who == @village.liar()
+      :insulted(who) => who != @village.liar()
+      else => true
+    }
+  }
 
 pub fn Game.new(seed: Seed) -> Game {
   claim result.seed == seed and result.village == Village(seed)
@@ -74,6 +82,15 @@ pub fn Game.new(seed: Seed) -> Game {
 
 // Why the move can't be made now, or none if it can.
 pub fn Game.refusal(self, move: Move) -> Refusal? {
+  // A new stake is accepted exactly when there's a task to spend, and room for it.
+  claim if move is :work(:stake(boundary, dike, knot)) {
+    is_new = @survey.stake(boundary, dike) != knot
+    (result is none)
+      == (not @is_over and @tasks_left > 0 and is_new and @survey.has_room(boundary, dike, knot))
+  }
+
+  claim if move is :wait | :seal { (result is none) == not @is_over }
+
   if @is_over { return :season_over }
   :work(task) = move else return none
   if @objection(task) is some(refusal) { return refusal }
@@ -102,6 +119,15 @@ pub fn Game.play(edit self, move: Move) {
   claim @seed == old @seed
   claim identical(@village, old @village) and identical(@all_finds, old @all_finds)
   claim if old @is_over or old @refusal(move) is not none { identical(self, old self) }
+
+  // A task costs one of the morning's four, and only waiting turns the calendar.
+  claim if old @refusal(move) is none {
+    (@morning, @tasks_left, @is_over) == match move {
+      :work(_) => (old @morning, old @tasks_left - 1, false)
+      :wait if old @morning < 12 => (old @morning + 1, 4, false)
+      :wait | :seal => (old @morning, old @tasks_left, true)
+    }
+  }
 
   // A sign that has shown stays, in the same place and with the same date.
   claim every find in old @finds() { @finds().has(find) }

@@ -24,10 +24,23 @@ pub fn Survey.stake(self, boundary: Boundary, dike: Dike) -> Int? {
 
 // The edge that a stake here would be too close to, if there is one.
 pub fn Survey.obstacle(self, boundary: Boundary, dike: Dike, knot: Int) -> Edge? {
+  claim (result is none) == @has_room(boundary, dike, knot)
+
   match dike {
     :north => @north.obstacle(boundary, knot)
     :south => @south.obstacle(boundary, knot)
   }
+}
+
+// There'd be five knots for each plot between this stake and the desert, the river or any other.
+pub spec fn Survey.has_room(self, boundary: Boundary, dike: Dike, knot: Int) -> Bool {
+  5 * boundary.edge <= knot <= @bank().at(dike) - 5 * (6 - boundary.edge)
+    and every other: Boundary {
+      if other != boundary and @stake(other, dike) is some(mark) {
+        plots = boundary.edge - other.edge
+        if plots > 0 { knot >= mark + 5 * plots } else { knot <= mark + 5 * plots }
+      }
+    }
 }
 
 pub fn Survey.drive(edit self, boundary: Boundary, dike: Dike, knot: Int) {
