@@ -1,0 +1,95 @@
+// Whole seasons in any flood, against a plain account of the stakes, the sowing and the measuring.
+import ./finds { Specimen, season }
+import ./game { Game, Move, replay }
+import ./harvest { moisture, sacks, sown_on }
+import ./land { Boundary, Dike, Household }
+import ./plays { stakes, waits }
+import ./village { Seed }
+
+type Slip = Int where -4 <= it <= 4
+type Days = Int where 1 <= it <= 3
+
+// A stake at a random knot is nearly always refused, so most of these go near their old lines.
+type Step = line(Boundary, Slip, Slip) | measure(Boundary) | rest(Days) | other(Move)
+
+fn moves_for(game: Game, step: Step) -> List<Move> {
+  match step {
+    :line(boundary, north, south) => {
+      truth = game.village.old_lines[boundary.edge]
+      stakes(boundary, truth.north + north, truth.south + south)
+    }
+    :measure(boundary) => [:work(:measure(boundary))]
+    :rest(days) => waits(days)
+    :other(move) => [move]
+  }
+}
+
+type Model {
+  knots: Map<(Int, Dike), Int> = Map(),
+  last_dug: Map<Household, Int> = Map(),
+  measured: Set<Specimen> = Set(),
+}
+
+fn Model.record(edit self, game: Game, move: Move) {
+  if move is :work(:stake(boundary, dike, knot)) {
+    @knots[(boundary.edge, dike)] = knot
+    for field in [boundary.edge - 1, boundary.edge] {
+      @last_dug[Household.all[field]] = game.morning
+    }
+  } else if move is :work(:measure(boundary)) {
+    for find in season(game.seed, game.village) {
+      if find.specimen.edge == boundary.edge and find.morning <= game.morning {
+        @measured.add(find.specimen)
+      }
+    }
+  }
+}
+
+fn Model.beds(self, field: Int) -> Int? {
+  var beds = 0
+  for dike in Dike.all {
+    beds += (try @knots.get((field + 1, dike))) - (try @knots.get((field, dike)))
+  }
+
+  beds
+}
+
+fn Model.compare(self, game: Game) {
+  for field, who in Household.all {
+    expect game.survey.beds(who) == (@beds(field) else 0)
+    if @beds(field) is some(beds) {
+      morning = @last_dug.get(who) else panic("a plot has stakes")
+      expect sown_on(game, who) == morning
+      expect sacks(game, who) == 4 * beds * moisture(who, morning) / 100
+    } else {
+      expect sown_on(game, who) is none
+    }
+  }
+
+  for boundary in Boundary.all {
+    signs = Specimen.all.filter(specimen => specimen.edge == boundary.edge)
+    expect game.is_proved(boundary) == signs.all(specimen => @measured.has(specimen))
+  }
+}
+
+test "a season agrees with a plain model, and with its own replay" (seed: Seed, steps: [Step; 24]) {
+  var game = Game(seed), model = Model {}, moves = List<Move>()
+  for dike in Dike.all {
+    model.knots[(0, dike)] = 0
+    model.knots[(6, dike)] = game.village.bank.at(dike)
+  }
+
+  for step in steps {
+    for move in moves_for(game, step) {
+      plates = game.finds()
+      if game.refusal(move) is none { model.record(game, move) }
+      game.play(move)
+      moves.push(move)
+      model.compare(game)
+      expect replay(seed, moves) == game
+
+      // A plate's numeral is its place in this list.
+      expect game.finds()[..plates.size] == plates
+    }
+  }
+}
