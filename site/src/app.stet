@@ -12,6 +12,9 @@ import ./views/plates { Plates }
 import ./views/sealing { SealOffer }
 import ./views/workbench { Workbench }
 
+// Sealing can't be undone, so nothing on the page does it without asking.
+claim before season.play(move) { move != :seal or dialog.confirm returned true }
+
 view Page() {
   <main class="light">
     <Masthead/>

@@ -1,5 +1,5 @@
 import test_tabs { css, open_tab, role }
-import ./playing { hear, pass_mornings, stake, start }
+import ./playing { hear, pass_mornings, stake, start, start_flood }
 
 with test_tabs
 
@@ -40,6 +40,16 @@ test "two tabs play one game, and share its tasks" {
   hear(first, "Ipuy")
   hear(second, "Merit")
   expect first.is_visible("2 tasks left") and second.is_visible("2 tasks left")
+}
+
+test "a yes to sealing is for the survey that was asked about, whatever another tab has done since" {
+  set_time_limit(120s)
+  first = start()
+  pass_mornings(first, 11)
+  first.click("End the season")
+  second = start_flood(each(1, 4))
+  first.click("Go to the harvest")
+  expect first.is_visible("Morning 1 of 12") and second.is_visible("Morning 1 of 12")
 }
 
 test "a damaged save starts over, and a forged move is ignored" {

@@ -6,21 +6,23 @@ import ../season
 pub action seal_survey() {
   skip if running
 
-  landless = Household.all.count(household => not season.now.survey.has_plot(household))
+  game = season.now
+  landless = Household.all.count(household => not game.survey.has_plot(household))
   detail: Text = if landless > 0 {
     "With no plot, {landless.with_noun("household", "households")} will harvest nothing."
   } else {
     "No stake can be moved afterward."
   }
 
-  if await dialog.confirm(
+  is_agreed = await dialog.confirm(
     "Hand the survey to the scribe?",
     detail: detail,
     accept: "Go to the harvest",
     decline: "Not yet",
-  ) {
-    season.play(:seal)
-  }
+  )
+
+  // Another tab may have moved a stake, or begun a new flood, while the question was open.
+  if is_agreed and season.now == game { season.play(:seal) }
 }
 
 pub view SealOffer() {
