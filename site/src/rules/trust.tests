@@ -46,3 +46,14 @@ test "the liar shares only once caught" {
   game.play(:work(:challenge(:kawit)))
   expect will_share(game, :kawit)
 }
+
+test "each of a household's two lines earns trust when it's proved" {
+  game = replay(1, waits(3) + [:work(:measure(:hedge)), :work(:measure(:path))])
+  expect Household.all.map(household => trust(game, household)) == [50, 55, 50, 45, 45, 45]
+}
+
+// Ipuy expects 23 beds, and these plots have 10, 12, 14, 24, 26 and 40.
+test "a plot's size can cost at most 40 points of trust, and earn at most 25" {
+  trusts = [5, 6, 7, 12, 13, 20].map(knot => trust(replay(1, stakes(:hedge, knot, knot)), :ipuy))
+  expect trusts == [5, 5, 15, 65, 70, 70]
+}

@@ -1,6 +1,6 @@
 import ../rules/ending { ending }
 import ../rules/game { Move, replay }
-import ../rules/plays { line_a_day }
+import ../rules/plays { line_a_day, stakes, waits }
 import ../rules/village { Seed }
 
 type Width = Int where 4 <= it <= 14
@@ -18,4 +18,27 @@ test "any stakes in any flood lead to a story" (
   expect not tale(ending(game.village, game.survey)).is_empty()
   expect not reckoning(game).ends_with("honest: .")
   expect Household.all.all(household => fate(game, household).ends_with("."))
+}
+
+test "each ending has its own title, and a tale that names the right household" {
+  (outcome, heading, words) = each(
+    (Ending.unsown, "The Year of Sedge", "ground that you had given to nobody"),
+    (Ending.old_lines, "The Letter of the Mud", "Every stake stands within a knot"),
+    (Ending.lie_rewarded(:senet), "A Lie Takes Root", "Senet told you a story"),
+    (Ending.favorite(:nakht), "A Friend with a Rope", "Nakht came out with a good deal more"),
+    (Ending.shared, "The Loss Divided", "spread across the village"),
+    (Ending.liar_pays(:ipuy), "The Price of a Story", "Ipuy lied, and Ipuy paid"),
+    (Ending.widow_pays, "Downhill, Like Water", "until it came to Merit"),
+    (Ending.scapegoat(:userhat), "The Flood Moves Inland", "moved to Userhat's field"),
+  )
+
+  expect title(outcome) == heading and tale(outcome).contains(words)
+}
+
+test "a household with just the sacks that it needs is fed, and with one fewer isn't" {
+  enough = replay(1, waits(5) + stakes(:hedge, 7, 6) + [:seal])
+  expect (sacks(enough, :ipuy), sacks_needed(enough, :ipuy)) == (45, 45)
+  expect fate(enough, :ipuy).starts_with("fills his bin")
+  short = replay(1, waits(4) + stakes(:hedge, 6, 6) + [:seal])
+  expect sacks(short, :ipuy) == 44 and fate(short, :ipuy).starts_with("sells the hives")
 }

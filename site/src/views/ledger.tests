@@ -25,3 +25,10 @@ test "a sown plot keeps its harvest while the others' forecasts dry up" {
   expect tab.texts(css(".hungry")) == ["≈78 / 81"]
   expect tab.texts(css(".total")) == ["21 staked + 105 unclaimed = 126 beds of land"]
 }
+
+test "a harvest that's just enough isn't marked as hunger" {
+  tab = start()
+  pass_mornings(tab, 5)
+  stake(tab, "thorn hedge", 7, 6)
+  expect ledger(tab, "Harvest")[5] == "45 / 45" and tab.count(css(".hungry")) == 0
+}

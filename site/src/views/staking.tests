@@ -32,7 +32,9 @@ test "the rope can be laid only on lines that the player knows" {
   expect tab.texts(css(".guides button")) == ["The old line"]
   tab.click("The old line")
   expect tab.texts(css(".handle text")) == ["10", "9"]
-  pass_mornings(tab, 4)
+  pass_mornings(tab, 3)
+  expect tab.texts(css(".guides button")) == ["The old line"]
+  pass_mornings(tab, 1)
   tab.click("The line that shares the loss")
   expect tab.texts(css(".handle text")) == ["8", "8"]
 }
