@@ -102,7 +102,6 @@ pub proof fn a_shared_loss_falls_on_more_than_two(
   prove village.share_of_loss(:kawit) >= 2 and village.share_of_loss(:merit) >= 2
   prove village.share_of_loss(one) + village.share_of_loss(other) <= village.lost_beds() - 8 by {
     cases one
-    cases other
   }
 }
 

@@ -247,7 +247,6 @@ pub proof fn signs_keep_their_time(game: Game, specimen: Specimen) {
   claim if game.morning > specimen.earliest or game.morning >= 9 or is_sounded { is_showing }
 
   due = game.all_finds.first_where(find => find.specimen == specimen) else return
-  prove game.as_found(due).specimen == specimen
   prove if game.morning > specimen.earliest or is_sounded {
     game.as_found(due).morning <= game.morning
   }
@@ -286,7 +285,6 @@ pub fn Game.is_proved(self, boundary: Boundary) -> Bool {
   spec measured = @finds_on(boundary).filter(find => @is_measured(find))
   prove has_no_repeats(measured)
   prove every find in measured { find.specimen.edge == boundary.edge and @all_finds.has(find) }
-  prove if measured.size == 2 { measured[0].specimen != measured[1].specimen }
   prove if measured.size == 2 {
     every due in @all_finds {
       due.specimen.edge != boundary.edge or due == measured[0] or due == measured[1]
