@@ -129,6 +129,15 @@ pub fn Game.play(edit self, move: Move) {
     }
   }
 
+  // The daybook decides what's revealed, so it has just the soundings and measurings that are made.
+  spec is_made = old @refusal(move) is none
+  claim @has_happened(:sounded_river)
+    == (old @has_happened(:sounded_river) or (is_made and move == :work(:sound_river)))
+  claim every boundary: Boundary {
+    @has_happened(:measured(boundary))
+      == (old @has_happened(:measured(boundary)) or (is_made and move == :work(:measure(boundary))))
+  }
+
   // A sign that has shown stays, in the same place and with the same date.
   claim every find in old @finds() { @finds().has(find) }
 
