@@ -11,6 +11,15 @@ tried only in Chromium.
     stet test           # needs Node 22.15 or later, and Chromium
     stet prove
 
+## Open questions
+
+- **Should every flood offer all eight endings?** In 522 floods, of which flood 9 is the first, the
+  liar's field is too small to lose well over a fair share, so "The Price of a Story" can't come.
+  That's left as it is, since wider fields would change saved games, and a lower bar would make the
+  ending's words untrue.
+- **How far must the stakes follow a lie for it to take root?** For now, two knots at each dike. The
+  lie is five or six, but by the river there may be room for only two.
+
 ## Playing
 
 There are twelve mornings, with four tasks in each.
@@ -26,21 +35,42 @@ the browser. **New flood** starts any of 9,999 villages by its number.
 
 ## The rules that it keeps
 
-The proofs are of the code in site/src/rules, and cover calls that return. That nothing panics, and
-that the page shows what the rules say, is only tested.
+The proofs are of the code in site/src/rules, apart from the one about sealing. That the page saves
+and replays the right seed and moves, and shows what the rules say, is only tested.
 
 | Rule | Proved | Only tested |
 |-|-|-|
-| The seed fixes the old boundaries before play | No move changes the old lines, the memories, the liar or where the signs stand | A seed gives the same village each time |
-| Nature never lies | Every find is exactly on its old line | Each boundary gets two signs, far enough apart to fix it |
-| People may | | In all 9,999 floods, an honest memory of a boundary is 1 to 3 knots out, and the one lie is 5 or 6 |
-| The land adds up | Plots and unclaimed ground equal the land there is, which never changes. Stakes stay in order, with at least five knots for each plot | The formula for an area, and that a stake with room is accepted |
-| Someone honest must get less | Wherever the stakes go, a household other than the liar's has less than it had | The lost strip shows itself by the ninth morning |
-| The ending follows from the stakes | A stake stays where it was last driven. The unsown ending comes exactly when a plot is missing, and the old-lines ending exactly when every stake is within a knot of the truth. Each of the others comes only if the stakes give the gain, the burden or the sharing that it's named for | What a fair share is, which ending wins when several fit, and that each can be reached |
-| The soil dries | Every field is drier each morning than the last. A household with no plot harvests nothing | Which morning a plot counts as sown |
+| The seed fixes the old boundaries before play | A new or a replayed game has its seed's old lines, memories, liar and signs, and no move changes them | Each of the 9,999 floods is what it has always been, and an old save still loads. A replay makes each move once, in order |
+| Nature never lies | Every find is exactly on its old line. A boundary's two signs are at least four tenths of its length apart | Where the map draws all eleven signs: on each morning of flood 1, and at the harvest of four other floods |
+| The mud gives its evidence slowly | Each sign shows once, from its own morning and not before, and stays. One shows on the first morning, and all by the ninth. Only sounding the river brings one forward, and that's the old bank's. A line counts as proved only if it was measured with both signs up | That such a measuring does prove it, that a plate keeps its numeral, and that the page holds back what hasn't been learned |
+| People may lie | An honest memory of a boundary is 1 to 3 knots out, and the one lie is 5 or 6, always in the teller's favor. Nobody but the liar confesses, and Merit is never the liar | That the liar does confess when challenged, and that one measured sign tells the lie from a fond memory |
+| The land adds up | Plots and unclaimed ground equal the land there is, which never changes. Stakes stay in order, with at least five knots for each plot. A new stake is accepted exactly when the season is on, a task is left and there's that room. Each knot that a stake is off its old line hands one bed to a neighbor | The formula for an area, and the forecast for ground that isn't staked |
+| Someone honest must get less | Wherever the stakes go, a household other than the liar's has less than it had. The lost strip was all Merit's | The reckoning that names the losers |
+| The ending follows from the stakes | A stake stays where it was last driven. Each ending comes exactly when the table below says. Fair shares are at least two beds each, and add up to the loss | How the rest of the loss is shared out, and which words go with which ending. Every ending is reached in every flood, but for the one in the open question |
+| The soil dries | Every field is drier each morning than the last. A plot yields four sacks a bed, times the damp at sowing, and a household with no plot harvests nothing | Which morning a plot counts as sown, and who counts as fed |
+| Time is short | There are twelve mornings of four tasks, and only waiting turns the calendar. A refused move changes nothing, and nor does any move once the season is over. The page plays the sealing move only after a yes | Which other tasks are refused, and that the yes is ignored if another tab has changed the game meanwhile |
 
-How trust is earned is only tested. So is the game's balance: a careful scripted player feeds all
-six households and wins their trust in each of the first hundred floods.
+The ending is the first of these that fits. A tie goes to the household nearest the desert.
+
+| Ending | The stakes | Also proved of it |
+|-|-|-|
+| The Year of Sedge | A stake is missing | Some ground is unclaimed |
+| The Letter of the Mud | Every stake is within a knot of the truth | Merit bears the loss, but for two beds at most |
+| A Lie Takes Root | The largest gain is five beds or more, and is the liar's, and both stakes of the line that they lied about are at least two knots from the truth, on the lie's side | |
+| A Friend with a Rope | The largest gain is five beds or more, whoever has it | |
+| The Loss Divided | Nobody loses more than three beds beyond a fair share | No two households bear the whole loss, and Merit is spared at least seven beds of it |
+| The Price of a Story | The liar loses most beyond a fair share | They lose at least six beds, but less than the river took |
+| Downhill, Like Water | Merit does | She loses at least six beds |
+| The Flood Moves Inland | Someone else does | They lose at least six beds |
+
+It's also proved that nothing panics in growing a village, in replaying any moves, even forged ones,
+or in working out the unclaimed ground, trust, a harvest, the honest losers or the ending. That the
+story and the views don't panic is only tested. A seed's range is checked at run time, as it's typed
+or read from a save. The proof about sealing rests on Stet's experimental model of a page.
+
+Trust is proved to stay between 0 and 100, but how it's earned is only tested. So is the game's
+balance: a careful scripted player feeds all six households and wins their trust in each of the
+first hundred floods.
 
 ## Choices that the brief left open
 
@@ -50,7 +80,7 @@ six households and wins their trust in each of the first hundred floods.
   could give up, so punishing the liar can't settle it.
 - Moving a stake costs a task and a little trust, and both neighbors have to sow again.
 - A save is a seed and a list of moves. Changing how a seed grows into a village would change saved
-  games, so a test pins flood 1.
+  games, so rules/floods.tests pins every flood.
 
 ## The code
 
