@@ -43,6 +43,17 @@ pub fn stake(tab: BrowserTab, boundary: Str, north: Int, south: Int) {
   }
 }
 
+// The label of every button that can be pressed. The screen writes one as "[Label: its text, on]".
+pub fn buttons(tab: BrowserTab) -> List<Text> {
+  var labels = List<Text>()
+  for part in tab.screen().split('[') {
+    (control, some(_)) = part.cut(']') else continue
+    if not control.ends_with(", disabled") { labels.push(control.cut_last(':').0.cut(',').0) }
+  }
+
+  labels
+}
+
 // One column of the ledger, from Merit by the river to Ipuy by the desert.
 pub fn ledger(tab: BrowserTab, heading: Str) -> List<Text> {
   index = tab.texts(css(".ledger thead th")).find(heading) else panic("no such column")

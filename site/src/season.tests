@@ -1,5 +1,5 @@
-import test_tabs { css, open_tab }
-import ./playing { ledger }
+import test_tabs { BrowserTab, css, open_tab, role }
+import ./playing { buttons, hear, ledger, pass_mornings, start }
 
 with test_tabs
 
@@ -23,4 +23,34 @@ test "an old save comes back in its own village, with every move's effect" {
   expect ledger(tab, "Harvest")[5] == "70 / 43"
   tab.click("Nebet's daybook")
   expect tab.has_text(css(".daybook"), "Senet will accept 2 beds less.")
+}
+
+fn save_of(tab: BrowserTab) -> Text { tab.stored(:local, "season") else panic("nothing was saved") }
+
+fn resume(tab: BrowserTab, save: Str, work: Str) {
+  tab.store(:local, "season", save)
+  tab.reload()
+  tab.click(role(:tab, work))
+}
+
+test "a double click on any button saves just what a single click does" {
+  set_time_limit(300s)
+  (work, mornings) = each(("Hear", 7), ("Measure", 3), ("Stake", 10))
+  tab = start()
+  hear(tab, "Ipuy")
+  pass_mornings(tab, mornings)
+  before = save_of(tab)
+  resume(tab, before, work)
+  var moves = 0
+  for button in buttons(tab) {
+    resume(tab, before, work)
+    tab.click(button)
+    once = save_of(tab)
+    if once != before { moves += 1 }
+    resume(tab, before, work)
+    tab.double_click(button)
+    expect (button, save_of(tab)) == (button, once)
+  }
+
+  expect moves >= 3
 }
