@@ -45,6 +45,8 @@ view Calendar() {
       <button
         class.primary={@game.tasks_left == 0}
         on.click={
+          // A morning can't be had back, so a double click ends only one.
+          if event.click_count > 1 { return }
           if @game.morning < last_morning { season.play(:wait) } else { sealing.seal_survey() }
         }
       >
