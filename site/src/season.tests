@@ -55,3 +55,28 @@ test "a double click on any button saves just what a single click does" {
 
   expect moves >= 3
 }
+
+// The tab shows `shown`, and hasn't yet heard that another has saved `newer`.
+fn fall_behind(tab: BrowserTab, shown: Str?, newer: Str) {
+  tab.store(:local, "season", shown)
+  tab.reload()
+  tab.store(:local, "season", newer, is_heard: false)
+}
+
+test "a tab that's a morning behind doesn't end the season without asking" {
+  tab = start()
+  pass_mornings(tab, 10)
+  eleventh = save_of(tab)
+  pass_mornings(tab, 1)
+  fall_behind(tab, eleventh, save_of(tab))
+  tab.click("Wait for tomorrow")
+  expect tab.is_visible("Morning 12 of 12")
+}
+
+test "a tab that's still at the prologue joins the game, and doesn't erase it" {
+  tab = start()
+  pass_mornings(tab, 2)
+  fall_behind(tab, none, save_of(tab))
+  tab.click("Take up the rope")
+  expect tab.is_visible("Morning 3 of 12")
+}
