@@ -80,3 +80,22 @@ test "a tab that's still at the prologue joins the game, and doesn't erase it" {
   tab.click("Take up the rope")
   expect tab.is_visible("Morning 3 of 12")
 }
+
+test "no button, and no yes that it asks for, changes a game that its tab isn't showing" {
+  set_time_limit(300s)
+  (work, mornings) = each(("Hear", 7), ("Measure", 3), ("Stake", 11))
+  tab = start()
+  hear(tab, "Ipuy")
+  pass_mornings(tab, mornings)
+  shown = save_of(tab)
+  hear(tab, "Merit")
+  newer = if each(true, false) { save_of(tab) } else { shown.replace(`"seed":1`, `"seed":4`) }
+  resume(tab, shown, work)
+  for button in buttons(tab) {
+    fall_behind(tab, shown, newer)
+    tab.click(role(:tab, work))
+    tab.click(button)
+    if tab.texts(css("dialog button")).last() is some(yes) { tab.click(yes) }
+    expect (button, save_of(tab)) == (button, newer)
+  }
+}
