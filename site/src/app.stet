@@ -12,8 +12,11 @@ import ./views/plates { Plates }
 import ./views/sealing { SealOffer }
 import ./views/workbench { Workbench }
 
-// Sealing can't be undone, so nothing on the page does it without asking.
-claim before season.play(move) { move != :seal or dialog.confirm returned true }
+// The season's end can't be undone, so nothing on the page brings it without asking. Sealing
+// does, and so would a wait on the last morning.
+claim before season.play(seen, move) {
+  move is :work(_) or (move == :wait and seen.morning < 12) or dialog.confirm returned true
+}
 
 view Page() {
   <main class="light">

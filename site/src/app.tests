@@ -61,7 +61,8 @@ test "a damaged save starts over, and a forged move is ignored" {
   expect tab.count(css(".stake")) == 1
   tab.store(:local, "season", "mud")
   tab.reload()
-  expect tab.is_visible("Take up the rope")
+  tab.click("Take up the rope")
+  expect tab.is_visible("Morning 1 of 12")
 }
 
 test "aimless clicking breaks nothing" {

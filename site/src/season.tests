@@ -99,3 +99,14 @@ test "no button, and no yes that it asks for, changes a game that its tab isn't 
     expect (button, save_of(tab)) == (button, newer)
   }
 }
+
+test "play goes on while the browser's storage is full, and is saved once there's room" {
+  tab = open_tab("/")
+  tab.set_storage_full(true)
+  tab.click("Take up the rope")
+  pass_mornings(tab, 2)
+  tab.set_storage_full(false)
+  pass_mornings(tab, 1)
+  tab.reload()
+  expect tab.is_visible("Morning 4 of 12")
+}

@@ -15,7 +15,9 @@ pub view Prologue() {
       " follows with her brushes. You have twelve mornings, with four tasks in each."
     </p>
     <Choices/>
-    <button class="primary" on.click={season.begin(season.seed)}>"Take up the rope"</button>
+    <button class="primary" on.click={_ = season.begin(season.now, season.seed)}>
+      "Take up the rope"
+    </button>
   </article>
 }
 

@@ -47,7 +47,11 @@ view Calendar() {
         on.click={
           // A morning can't be had back, so a double click ends only one.
           if event.click_count > 1 { return }
-          if @game.morning < last_morning { season.play(:wait) } else { sealing.seal_survey() }
+          if @game.morning < last_morning {
+            season.play(@game, :wait)
+          } else {
+            sealing.seal_survey()
+          }
         }
       >
         if @game.morning < last_morning { "Wait for tomorrow" } else { "End the season" }

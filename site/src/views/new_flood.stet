@@ -10,7 +10,7 @@ pub view NewFlood(on.close) {
   live seed = if @number is some(number) { Seed.of(number) } else { none }
 
   fn begin() {
-    season.begin(@seed else return)
+    if not season.begin(season.now, @seed else return) { return }
     desk.visit(:ipuy)
     rope.carry_to(:hedge)
     on.close()

@@ -21,8 +21,7 @@ pub action seal_survey() {
     decline: "Not yet",
   )
 
-  // Another tab may have moved a stake, or begun a new flood, while the question was open.
-  if is_agreed and season.now == game { season.play(:seal) }
+  if is_agreed { season.play(game, :seal) }
 }
 
 pub view SealOffer() {

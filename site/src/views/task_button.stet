@@ -11,7 +11,7 @@ pub view TaskButton(job: Task, is_risky: Bool = false, children: view(), ...butt
     class.primary={not is_risky}
     aria-disabled={@refusal is not none}
     data-tip={@refusal.map(explain)}
-    on.click={if event.click_count <= 1 { season.play(:work(job)) }}
+    on.click={if event.click_count <= 1 { season.play(season.now, :work(job)) }}
     ...
   >
     children()
