@@ -28,11 +28,12 @@ test "an old save comes back in its own village, with every move's effect" {
 fn save_of(tab: BrowserTab) -> Text { tab.stored(:local, "season") else panic("nothing was saved") }
 
 fn resume(tab: BrowserTab, save: Str, work: Str) {
+  tab.press("escape")
   tab.store(:local, "season", save)
-  tab.reload()
   tab.click(role(:tab, work))
 }
 
+// This goes from the last button to the first, since a button may replace those that follow it.
 test "a double click on any button saves just what a single click does" {
   set_time_limit(300s)
   (work, mornings) = each(("Hear", 7), ("Measure", 3), ("Stake", 10))
@@ -42,7 +43,7 @@ test "a double click on any button saves just what a single click does" {
   before = save_of(tab)
   resume(tab, before, work)
   var moves = 0
-  for button in buttons(tab) {
+  for button in reverse buttons(tab) {
     resume(tab, before, work)
     tab.double_click(button)
     twice = save_of(tab)
@@ -91,9 +92,9 @@ test "no button, and no yes that it asks for, changes a game that its tab isn't 
   hear(tab, "Merit")
   newer = if each(true, false) { save_of(tab) } else { shown.replace(`"seed":1`, `"seed":4`) }
   resume(tab, shown, work)
-  for button in buttons(tab) {
-    fall_behind(tab, shown, newer)
-    tab.click(role(:tab, work))
+  for button in reverse buttons(tab) {
+    resume(tab, shown, work)
+    tab.store(:local, "season", newer, is_heard: false)
     tab.click(button)
     if tab.texts(css("dialog button")).last() is some(yes) { tab.click(yes) }
     expect (button, save_of(tab)) == (button, newer)
