@@ -1,5 +1,5 @@
-import test_tabs { css }
-import ./playing { pass_mornings, start, start_flood, take_rope }
+import test_tabs { css, role }
+import ./playing { buttons, hear, pass_mornings, start, start_flood, take_rope }
 
 with test_tabs
 
@@ -26,4 +26,31 @@ test "the scribe's question goes when another tab begins a flood" {
   tab.click("End the season")
   _ = start_flood(4)
   expect tab.count(css("dialog")) == 0
+}
+
+test "whatever was last pressed, another tab's new flood looks the same here as it does there" {
+  set_time_limit(300s)
+  other = start_flood(4)
+  other.click(role(:tab, "Stake"))
+  begun = other.stored(:local, "season")
+  pass_mornings(other, 8)
+  (later, expected) = (other.stored(:local, "season"), other.screen())
+  other.close()
+
+  tab = start_flood(1)
+  hear(tab, "Ipuy")
+  pass_mornings(tab, 11)
+  last_flood = tab.stored(:local, "season")
+  tab.click(role(:tab, "Stake"))
+
+  // These two dialogs belong to no flood, so they stay open.
+  for button in buttons(tab).filter(label => label != "How to play" and label != "New flood") {
+    tab.store(:local, "season", last_flood)
+    take_rope(tab, "thorn hedge")
+    tab.click(button)
+    for save in [begun, later] { tab.store(:local, "season", save) }
+    expect (button, tab.count(css("dialog"))) == (button, 0)
+    tab.click(role(:tab, "Stake"))
+    expect (button, tab.screen()) == (button, expected)
+  }
 }
