@@ -47,9 +47,10 @@ test "a yes to sealing is for the survey that was asked about, whatever another 
   first = start()
   pass_mornings(first, 11)
   first.click("End the season")
-  second = start_flood(each(1, 4))
+  begun = `{"seed":` + each("1", "4") + `,"moves":[],"has_begun":true}`
+  first.store(:local, "season", begun, is_heard: false)
   first.click("Go to the harvest")
-  expect first.is_visible("Morning 1 of 12") and second.is_visible("Morning 1 of 12")
+  expect first.is_visible("Morning 1 of 12") and open_tab("/").is_visible("Morning 1 of 12")
 }
 
 test "a damaged save starts over, and a forged move is ignored" {

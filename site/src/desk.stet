@@ -1,6 +1,7 @@
 // What the player is looking at. None of it is saved, or affects the game.
 import ./rules/finds { Specimen }
 import ./rules/land { Household }
+import ./season
 
 pub table Tab | title: Str {
   hear        | "Hear"
@@ -18,3 +19,10 @@ pub fn turn_to(chosen: Tab) { @tab = chosen }
 pub fn visit(chosen: Household) { (@tab, @household) = (:hear, chosen) }
 
 pub fn show_plate(specimen: Specimen?) { @open_plate = specimen }
+
+// Another tab can change the shelf while a plate is open here.
+task put_plate_back {
+  restart on season.seed, season.now.finds().size
+
+  @open_plate = none
+}

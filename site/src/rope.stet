@@ -11,6 +11,13 @@ pub live line = @laid else season.now.survey.estimate(@boundary.edge)
 
 pub fn carry_to(chosen: Boundary) { (@boundary, @laid) = (chosen, none) }
 
+// A new village has another riverbank, whichever tab chose it.
+task start_at_the_hedge {
+  restart on season.seed
+
+  carry_to(:hedge)
+}
+
 // The rope stops at the desert and at the water.
 pub fn lay(wanted: Line) {
   bank = season.now.village.bank

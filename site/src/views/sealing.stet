@@ -24,6 +24,13 @@ pub action seal_survey() {
   if is_agreed { season.play(game, :seal) }
 }
 
+// If another tab changes the game, the question is about a survey that's gone.
+task withdraw_question {
+  restart on season.now
+
+  seal_survey.stop()
+}
+
 pub view SealOffer() {
   if season.now.survey.is_complete() {
     <p class="row">
