@@ -37,3 +37,17 @@ test "a finger drags the rope too" {
   tab.finger_up()
   expect tab.texts(css(".handle text")) == ["18", "10"]
 }
+
+test "with the rope out on a phone that's held sideways, a thumb can still scroll" {
+  set_time_limit(120s)
+  tab = start()
+  tab.resize(740, 360)
+  take_rope(tab, "thorn hedge")
+  tab.point_at(css("#map"), 400.0, 450.0)
+  map = tab.bounding_box(css("#map"))
+  y = 250.0 - tab.bounding_box(css("main")).y
+  tab.finger_down(css("main"), 700.0, y)
+  tab.finger_move(css("main"), 700.0, y - 100.0)
+  tab.finger_up()
+  expect map.y < 0.0 and tab.bounding_box(css("#map")).y < map.y - 50.0
+}
