@@ -51,3 +51,18 @@ test "with the rope out on a phone that's held sideways, a thumb can still scrol
   tab.finger_up()
   expect map.y < 0.0 and tab.bounding_box(css("#map")).y < map.y - 50.0
 }
+
+test "in any window, the map leaves a thumb's width to scroll by, beside it or below it" {
+  set_time_limit(120s)
+  tab = start()
+  take_rope(tab, "thorn hedge")
+  for width in [320, 390, 568, 740, 799, 800, 1100] {
+    for height in [320, 480, 640, 800, 960] {
+      tab.resize(width, height)
+      (map, calendar) = (tab.bounding_box(css("#map")), tab.bounding_box(css(".calendar")))
+      beside = F64(width) - map.x - map.width
+      below = F64(height) - calendar.height - map.height
+      expect max(beside, below) >= 48.0
+    }
+  }
+}
