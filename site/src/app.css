@@ -29,4 +29,7 @@ main {
     grid-template: "title" "calendar" "map" "desk" "plates" / minmax(0, 1fr);
     padding-inline: 0.7rem;
   }
+
+  /* A swipe on the map is kept for the rope, so leave room to scroll beside it or below it. */
+  .frame { max-width: max(100% - 7rem, (100svh - 8rem) * 8 / 9); margin-inline: auto }
 }
