@@ -1,5 +1,6 @@
 // The plants and animals that give away the old lines, and where and when each appears.
 import random
+import ./dice { roll }
 import ./land { Edge }
 import ./village { Seed, Village }
 
@@ -31,7 +32,7 @@ pub fn season(seed: Seed, village: Village) -> List<Find> {
   for specimen in Specimen.all {
     // A boundary's two signs come up at opposite ends, so that a rope can be laid over them.
     is_north = (Int(specimen) + specimen.edge + seed) % 2 == 0
-    along = if is_north { rng.between(1, 3) } else { rng.between(7, 9) }
+    along = if is_north { roll(edit rng, 1, 3) } else { roll(edit rng, 7, 9) }
 
     // There's always something to see on the first morning.
     delay = if specimen.earliest == 1 { 0 } else { rng.below(2) }

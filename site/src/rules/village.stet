@@ -1,5 +1,6 @@
 // What is true of a village before play begins. All of it follows from the seed.
 import random { Rng }
+import ./dice { roll }
 import ./land {
   Boundary, Dike, Edge, Household, Line, bank_edge, beds_between, farthest_bank, narrowest_plot,
 }
@@ -79,13 +80,13 @@ pub fn Village.new(seed: Seed) -> Village {
 
 fn next_line(edit rng: Rng, previous: Line, usual: Int) -> Line {
   Line {
-    north: max(usual + rng.between(-2, 2), previous.north + narrowest_old_field),
-    south: max(usual + rng.between(-2, 2), previous.south + narrowest_old_field),
+    north: max(usual + roll(edit rng, -2, 2), previous.north + narrowest_old_field),
+    south: max(usual + roll(edit rng, -2, 2), previous.south + narrowest_old_field),
   }
 }
 
 fn strip_width(edit rng: Rng, liars_width: Int) -> Int {
-  max(rng.between(7, 9), liars_width - narrowest_plot + 1)
+  max(roll(edit rng, 7, 9), liars_width - narrowest_plot + 1)
 }
 
 // Each neighbor pushes the line into the other's field.
@@ -107,8 +108,8 @@ fn dispute(edit rng: Rng, old_line: Line, is_lie: Bool) -> Dispute {
 // Moves each end of the line toward the river, by its own number of knots.
 fn shifted(edit rng: Rng, line: Line, least: Int, most: Int) -> Line {
   Line {
-    north: line.north + rng.between(least, most),
-    south: line.south + rng.between(least, most),
+    north: line.north + roll(edit rng, least, most),
+    south: line.south + roll(edit rng, least, most),
   }
 }
 
