@@ -89,6 +89,11 @@ pub fn Game.refusal(self, move: Move) -> Refusal? {
       == (not @is_over and @tasks_left > 0 and is_new and @survey.has_room(boundary, dike, knot))
   }
 
+  // Anyone who hasn't been heard can be, while there's a task to spend.
+  claim if move is :work(:hear(who)) {
+    (result is none) == (not @is_over and @tasks_left > 0 and not @has_happened(:heard(who)))
+  }
+
   claim if move is :wait | :seal { (result is none) == not @is_over }
 
   if @is_over { return :season_over }
@@ -138,6 +143,11 @@ pub fn Game.play(edit self, move: Move) {
       == (old @has_happened(:measured(boundary)) or (is_made and move == :work(:measure(boundary))))
   }
 
+  // The liar confesses when challenged.
+  claim if is_made and move == :work(:challenge(@village.liar())) {
+    @has_happened(:confessed(@village.liar()))
+  }
+
   // A sign that has shown stays, in the same place and with the same date.
   claim every find in old @finds() { @finds().has(find) }
 
@@ -185,14 +195,34 @@ fn Game.outcome(self, task: Task) -> Event {
 }
 
 pub fn replay(seed: Seed, moves: [Move]) -> Game {
+  claim identical(result, played(Game(seed), moves))
   claim result.seed == seed and result.village == Village(seed)
 
   // A save may have been forged, so this holds for any moves at all.
   claim never panics
 
   var game = Game(seed)
-  for move in moves { game.play(move) }
+  spec start = game
+  for index, move in moves {
+    invariant identical(game, played(start, moves[..index]))
+
+    game.play(move)
+  }
+
   game
+}
+
+// The game as its player left it, having made each move once and in order.
+spec fn played(start: Game, moves: [Move]) -> Game {
+  latest = moves.last() else return start
+  after_move(played(start, moves[..moves.size - 1]), latest)
+}
+
+// A spec function can't edit a game, so this does it for `played`.
+fn after_move(game: Game, move: Move) -> Game {
+  var next = game
+  next.play(move)
+  next
 }
 
 pub fn Game.has_happened(self, event: Event) -> Bool { @daybook.any(entry => entry.event == event) }
