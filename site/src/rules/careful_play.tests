@@ -5,13 +5,14 @@ import ./game { Game, Task }
 import ./harvest { sacks, sacks_needed }
 import ./land { Boundary, Dike, Household }
 import ./trust { trust, will_share, willing_trust }
-import ./village { Seed }
+import ./village { Seed, last_seed }
 
 // Works down the slope, since the high ground dries first.
-fn plan(game: Game) -> List<Task> {
+fn plan(game: Game, spares_nakht: Bool) -> List<Task> {
   var tasks: List<Task> = [:sound_river]
   for boundary in Boundary.all {
-    line = game.village.shared_line(boundary.edge)
+    var line = game.village.shared_line(boundary.edge)
+    if spares_nakht and boundary == :path { line.north += 1 }
     tasks.push(:measure(boundary))
     tasks += Dike.all.map(dike => Task.stake(boundary, dike, line.at(dike)))
   }
@@ -31,9 +32,9 @@ fn is_ripe(game: Game, task: Task) -> Bool {
   }
 }
 
-fn play_carefully(seed: Seed) -> Game {
+fn play_carefully(seed: Seed, spares_nakht: Bool = false) -> Game {
   var game = Game(seed)
-  tasks = plan(game)
+  tasks = plan(game, spares_nakht)
   while not game.is_over {
     match tasks.first_where(task => game.refusal(:work(task)) is none and is_ripe(game, task)) {
       some(task) => game.play(:work(task))
@@ -44,11 +45,19 @@ fn play_carefully(seed: Seed) -> Game {
   game
 }
 
-test "careful play feeds all six households, and earns their trust" {
-  game = play_carefully(each(1..=100))
-  expect ending(game.village, game.survey) == :shared
-  for household in Household.all {
-    expect trust(game, household) >= willing_trust
-    expect sacks(game, household) >= sacks_needed(game, household)
+fn hungry(game: Game) -> List<Household> {
+  Household.all.filter(who => sacks(game, who) < sacks_needed(game, who))
+}
+
+test "in every flood, careful play feeds all six households and earns their trust" {
+  set_time_limit(300s)
+  for seed in 1..=last_seed {
+    // In these two, the shared lines leave Nakht a sack short, so he needs one of Senet's beds.
+    is_tight = seed is 4864 | 9940
+    if is_tight { expect hungry(play_carefully(seed)) == [:nakht] }
+    game = play_carefully(seed, spares_nakht: is_tight)
+    expect ending(game.village, game.survey) == :shared
+    expect hungry(game) == []
+    expect Household.all.all(who => trust(game, who) >= willing_trust)
   }
 }
