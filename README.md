@@ -18,7 +18,17 @@ tried only in Chromium.
   That's left as it is, since wider fields would change saved games, and a lower bar would make the
   ending's words untrue.
 - **How far must the stakes follow a lie for it to take root?** For now, two knots at each dike. The
-  lie is five or six, but by the river there may be room for only two.
+  lie is five or six, but by the river there may be room for only two. So stakes that are nearer the
+  truth than the lie can count. Asking for three would take that ending out of some floods.
+- **May the liar come out ahead in "The Loss Divided"?** For now, anyone may gain up to four beds in
+  it. In flood 1, stakes at 7/7, 16/15, 24/22, 32/34 and 48/47 give Kawit the liar four more, and the
+  honest lose 22 where the river took 18. Forbidding that would need another ending for such stakes.
+- **May the ledger give away the old fields' sizes?** The sacks that a household needs show from the
+  start, and are 2.4 times its true old beds, rounded down. A player who notices can work out every
+  old area, and the river's loss, without a task. Hiding the needs would blind the forecast, and
+  other needs would change who's fed in saved games.
+- **Should the plates and speeches follow the game?** Their words are fixed. The flax's plate says
+  "Nobody has sown yet" even if someone has, and Merit "cannot find the tree" after it's been found.
 
 ## Playing
 
@@ -33,22 +43,26 @@ There are twelve mornings, with four tasks in each.
 Seal the survey when all ten stakes are in, and you get one of eight endings. The game is saved in
 the browser. **New flood** starts any of 9,999 villages by its number.
 
+A double click spends only one task or morning. All tabs play the same game, and if one is behind
+another, a press there only brings it up to date.
+
 ## The rules that it keeps
 
-The proofs are of the code in site/src/rules, apart from the one about sealing. That the page saves
-and replays the right seed and moves, and shows what the rules say, is only tested.
+The proofs are of the code in site/src/rules, apart from the one about asking. That the page saves
+the right seed and moves, on top of the game that was shown, and shows what the rules say, is only
+tested.
 
 | Rule | Proved | Only tested |
 |-|-|-|
-| The seed fixes the old boundaries before play | A new or a replayed game has its seed's old lines, memories, liar and signs, and no move changes them | Each of the 9,999 floods is what it has always been, and an old save still loads. A replay makes each move once, in order |
+| The seed fixes the old boundaries before play | A new or a replayed game has its seed's old lines, memories, liar and signs, and no move changes them. A replay makes each move once, in order | Each of the 9,999 floods is what it has always been, and an old save still loads |
 | Nature never lies | Every find is exactly on its old line. A boundary's two signs are at least four tenths of its length apart | Where the map draws all eleven signs: on each morning of flood 1, and at the harvest of four other floods |
-| The mud gives its evidence slowly | Each sign shows once, from its own morning and not before, and stays. One shows on the first morning, and all by the ninth. Only sounding the river brings one forward, and that's the old bank's. A line counts as proved only if it was measured with both signs up | That such a measuring does prove it, that a plate keeps its numeral, and that the page holds back what hasn't been learned |
-| People may lie | An honest memory of a boundary is 1 to 3 knots out, and the one lie is 5 or 6, always in the teller's favor. Nobody but the liar confesses, and Merit is never the liar | That the liar does confess when challenged, and that one measured sign tells the lie from a fond memory |
+| The mud gives its evidence slowly | Each sign shows once, from its own morning and not before, and stays. One shows on the first morning, and all by the ninth. Only sounding the river brings one forward, and that's the old bank's. A line counts as proved only if it was measured with both signs up | That such a measuring does prove it, that a plate keeps its numeral, and that the page holds back the old lines until they're proved |
+| People may lie | An honest memory of a boundary is 1 to 3 knots out, and the one lie is 5 or 6, always in the teller's favor. A household that's unheard can be heard whenever a task is left. The liar confesses when challenged, nobody else does, and Merit is never the liar | That one measured sign tells the lie from a fond memory |
 | The land adds up | Plots and unclaimed ground equal the land there is, which never changes. Stakes stay in order, with at least five knots for each plot. A new stake is accepted exactly when the season is on, a task is left and there's that room. Each knot that a stake is off its old line hands one bed to a neighbor | The formula for an area, and the forecast for ground that isn't staked |
 | Someone honest must get less | Wherever the stakes go, a household other than the liar's has less than it had. The lost strip was all Merit's | The reckoning that names the losers |
 | The ending follows from the stakes | A stake stays where it was last driven. Each ending comes exactly when the table below says. Fair shares are at least two beds each, and add up to the loss | How the rest of the loss is shared out, and which words go with which ending. Every ending is reached in every flood, but for the one in the open question |
 | The soil dries | Every field is drier each morning than the last. A plot yields four sacks a bed, times the damp at sowing, and a household with no plot harvests nothing | Which morning a plot counts as sown, and who counts as fed |
-| Time is short | There are twelve mornings of four tasks, and only waiting turns the calendar. A refused move changes nothing, and nor does any move once the season is over. The page plays the sealing move only after a yes | Which other tasks are refused, and that the yes is ignored if another tab has changed the game meanwhile |
+| Time is short | There are twelve mornings of four tasks, and only waiting turns the calendar. A refused move changes nothing, and nor does any move once the season is over. The page asks before it seals, or waits on what it shows as the last morning | Which other tasks are refused, that a double click counts once, and that a tab changes only the game that it shows |
 
 The ending is the first of these that fits. A tie goes to the household nearest the desert.
 
@@ -66,11 +80,11 @@ The ending is the first of these that fits. A tie goes to the household nearest 
 It's also proved that nothing panics in growing a village, in replaying any moves, even forged ones,
 or in working out the unclaimed ground, trust, a harvest, the honest losers or the ending. That the
 story and the views don't panic is only tested. A seed's range is checked at run time, as it's typed
-or read from a save. The proof about sealing rests on Stet's experimental model of a page.
+or read from a save. The proof about asking rests on Stet's experimental model of a page.
 
 Trust is proved to stay between 0 and 100, but how it's earned is only tested. So is the game's
-balance: a careful scripted player feeds all six households and wins their trust in each of the
-first hundred floods.
+balance: a careful scripted player feeds all six households and wins their trust in every flood. It
+stakes the lines that share the loss, but in floods 4864 and 9940 Nakht needs one bed more.
 
 ## Choices that the brief left open
 
@@ -88,6 +102,6 @@ In site/src, rules/ has the game, story/ its words, art/ its drawings, map/ the 
 rest of the page. The state is in season.stet, rope.stet and desk.stet.
 
 It uses Stet's look, data table, dialogs, tabs, popover, tooltips and icons. It leaves out
-extra/zoomable, because a drag on the map has to move the rope and the whole map is always in view;
+extra/zoomable, because a drag on the map has to move the rope and the map always fits the width;
 toasts, because Nebet's remarks should stay until they've been read; and shortcuts, because a stray
 key shouldn't spend a task. The page is always light, since it's meant to be papyrus.
