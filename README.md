@@ -13,13 +13,6 @@ tried only in Chromium.
 
 ## Open questions
 
-- **Should every flood offer all eight endings?** In 522 floods, of which flood 9 is the first, the
-  liar's field is too small to lose well over a fair share, so "The Price of a Story" can't come.
-  That's left as it is, since wider fields would change saved games, and a lower bar would make the
-  ending's words untrue.
-- **How far must the stakes follow a lie for it to take root?** For now, two knots at each dike. The
-  lie is five or six, but by the river there may be room for only two. So stakes that are nearer the
-  truth than the lie can count. Asking for three would take that ending out of some floods.
 - **May the liar come out ahead in "The Loss Divided"?** For now, anyone may gain up to four beds in
   it. In flood 1, stakes at 7/7, 16/15, 24/22, 32/34 and 48/47 give Kawit the liar four more, and the
   honest lose 22 where the river took 18. Forbidding that would need another ending for such stakes.
@@ -60,7 +53,7 @@ tested.
 | People may lie | An honest memory of a boundary is 1 to 3 knots out, and the one lie is 5 or 6, always in the teller's favor. A household that's unheard can be heard whenever a task is left. The liar confesses when challenged, nobody else does, and Merit is never the liar | That one measured sign tells the lie from a fond memory |
 | The land adds up | Plots and unclaimed ground equal the land there is, which never changes. Stakes stay in order, with at least five knots for each plot. A new stake is accepted exactly when the season is on, a task is left and there's that room. Each knot that a stake is off its old line hands one bed to a neighbor | The formula for an area, and the forecast for ground that isn't staked |
 | Someone honest must get less | Wherever the stakes go, a household other than the liar's has less than it had. The lost strip was all Merit's | The reckoning that names the losers |
-| The ending follows from the stakes | A stake stays where it was last driven. Each ending comes exactly when the table below says. Fair shares are at least two beds each, and add up to the loss | How the rest of the loss is shared out, and which words go with which ending. Every ending is reached in every flood, but for the one in the open question |
+| The ending follows from the stakes | A stake stays where it was last driven. Each ending comes exactly when the table below says. Fair shares are at least two beds each, and add up to the loss | How the rest of the loss is shared out, and which words go with which ending. Every ending is reached in every flood, but for "The Price of a Story" in 522 of them |
 | The soil dries | Every field is drier each morning than the last. A plot yields four sacks a bed, times the damp at sowing, and a household with no plot harvests nothing | Which morning a plot counts as sown, and who counts as fed |
 | Time is short | There are twelve mornings of four tasks, and only waiting turns the calendar. A refused move changes nothing, and nor does any move once the season is over. The page asks before it seals, or waits on what it shows as the last morning | Which other tasks are refused, that a double click counts once, and that a tab changes only the game that it shows |
 
@@ -92,6 +85,10 @@ stakes the lines that share the loss, but in floods 4864 and 9940 Nakht needs on
   its trust.
 - The river always takes its strip from Merit, who is never the liar. It takes more than the liar
   could give up, so punishing the liar can't settle it.
+- A flood needn't offer all eight endings. In 522, the liar's field is too small to lose well over a
+  fair share.
+- Two knots at each dike is enough for a lie to take root, though the lie is five or six. By the
+  river there may be room for no more.
 - Moving a stake costs a task and a little trust, and both neighbors have to sow again.
 - A save is a seed and a list of moves. Changing how a seed grows into a village would change saved
   games, so rules/floods.tests pins every flood.
