@@ -1,4 +1,4 @@
-import test_tabs { css }
+import test_tabs { css, open_tab }
 import ../playing { hear, ledger, pass_mornings, stake, start }
 
 with test_tabs
@@ -31,4 +31,19 @@ test "a harvest that's just enough isn't marked as hunger" {
   pass_mornings(tab, 5)
   stake(tab, "thorn hedge", 7, 6)
   expect ledger(tab, "Harvest")[5] == "45 / 45" and tab.count(css(".hungry")) == 0
+}
+
+test "the first screen gives away no need, and the harvest shows them all" {
+  tab = open_tab("/")
+  expect ledger(tab, "Harvest")
+    == ["≈88 / ?", "≈84 / ?", "≈80 / ?", "≈88 / ?", "≈84 / ?", "≈80 / ?"]
+  expect tab.count(css(".hungry")) == 0
+
+  // By now Merit's forecast is below her true need, which the player has no way to know.
+  tab.click("Take up the rope")
+  pass_mornings(tab, 11)
+  expect ledger(tab, "Harvest")[0] == "≈67 / ?" and tab.count(css(".hungry")) == 0
+  tab.click("End the season")
+  tab.click("Go to the harvest")
+  expect tab.texts(css(".hungry")) == ["0 / 81", "0 / 60", "0 / 57", "0 / 48", "0 / 52", "0 / 45"]
 }
