@@ -3,8 +3,9 @@ import fields
 import extra/data_table { Column, column }
 import ../art/people { look }
 import ../rules/game { Game }
-import ../rules/harvest { sacks, sacks_needed, seedbed }
+import ../rules/harvest { sacks, seedbed }
 import ../rules/land { Household }
+import ../rules/need { Need, looks_short, shown_need }
 import ../rules/trust { expected_beds, trust, willing_trust }
 import ../season
 
@@ -16,7 +17,8 @@ pub data Account {
   moisture: Int,
   trust: Int,
   sacks: Int,
-  sacks_needed: Int,
+  need: Need,
+  is_short: Bool,
 }
 
 pub Account is fields.Fields
@@ -29,7 +31,8 @@ fn account(game: Game, household: Household) -> Account {
     moisture: seedbed(game, household),
     trust: trust(game, household),
     sacks: sacks(game, household),
-    sacks_needed: sacks_needed(game, household),
+    need: shown_need(game, household),
+    is_short: looks_short(game, household),
   }
 }
 
@@ -89,9 +92,14 @@ view Cell(row: Account, field: Str) {
       <span class="points">{row.trust}</span>
     }
     else => {
-      <span class.hungry={row.sacks < row.sacks_needed}>
+      <span class.hungry={row.is_short}>
         if row.beds == 0 and not season.now.is_over { "≈" }
-        "{row.sacks} / {row.sacks_needed}"
+        "{row.sacks} / "
+        match row.need {
+          :unknown => "?"
+          :own_word(needed) => <i>"says {needed}"</i>
+          :known(needed) => "{needed}"
+        }
       </span>
     }
   }
