@@ -16,10 +16,6 @@ tried only in Chromium.
 - **May the liar come out ahead in "The Loss Divided"?** For now, anyone may gain up to four beds in
   it. In flood 1, stakes at 7/7, 16/15, 24/22, 32/34 and 48/47 give Kawit the liar four more, and the
   honest lose 22 where the river took 18. Forbidding that would need another ending for such stakes.
-- **May the ledger give away the old fields' sizes?** The sacks that a household needs show from the
-  start, and are 2.4 times its true old beds, rounded down. A player who notices can work out every
-  old area, and the river's loss, without a task. Hiding the needs would blind the forecast, and
-  other needs would change who's fed in saved games.
 - **Should the plates and speeches follow the game?** Their words are fixed. The flax's plate says
   "Nobody has sown yet" even if someone has, and Merit "cannot find the tree" after it's been found.
 
@@ -32,6 +28,12 @@ There are twelve mornings, with four tasks in each.
 - **Measure** the signs on a boundary. One tests a memory, and two prove the old line.
 - **Stake** each boundary at both dikes. Drag the rope or use the sliders, which costs nothing.
 - **Wait**, and more signs come up while the soil dries. Click a plate to read it.
+
+The ledger shows a household's need as "?" until it's heard, and then as its own word, such as "says
+96". That's 2.4 sacks for each bed that it expects, before any that it agreed to give up. The true
+need shows once each of its boundaries is proved (and, for Merit, the loss is known), or the season
+is over. A harvest is marked short only if it's below the need shown, but the true need decides
+who's fed.
 
 Seal the survey when all ten stakes are in, and you get one of eight endings. The game is saved in
 the browser. **New flood** starts any of 9,999 villages by its number.
@@ -50,6 +52,7 @@ tested.
 | The seed fixes the old boundaries before play | A new or a replayed game has its seed's old lines, memories, liar and signs, and no move changes them. A replay makes each move once, in order | Each of the 9,999 floods is what it has always been, and an old save still loads |
 | Nature never lies | Every find is exactly on its old line. A boundary's two signs are at least four tenths of its length apart | Where the map draws all eleven signs: on each morning of flood 1, and at the harvest of four other floods |
 | The mud gives its evidence slowly | Each sign shows once, from its own morning and not before, and stays. One shows on the first morning, and all by the ninth. Only sounding the river brings one forward, and that's the old bank's. A line counts as proved only if it was measured with both signs up | That such a measuring does prove it, that a plate keeps its numeral, and that the page holds back the old lines until they're proved |
+| The ledger keeps the mud's secrets | Each need is shown as above. Until the season is over, two floods that were played alike show the same needs and marks of falling short, unless they differ in a memory that's been heard, a line that's been proved or confessed, or an old bank that's been found | Which harvests are marked short |
 | People may lie | An honest memory of a boundary is 1 to 3 knots out, and the one lie is 5 or 6, always in the teller's favor. A household that's unheard can be heard whenever a task is left. The liar confesses when challenged, nobody else does, and Merit is never the liar | That one measured sign tells the lie from a fond memory |
 | The land adds up | Plots and unclaimed ground equal the land there is, which never changes. Stakes stay in order, with at least five knots for each plot. A new stake is accepted exactly when the season is on, a task is left and there's that room. Each knot that a stake is off its old line hands one bed to a neighbor | The formula for an area, and the forecast for ground that isn't staked |
 | Someone honest must get less | Wherever the stakes go, a household other than the liar's has less than it had. The lost strip was all Merit's | The reckoning that names the losers |

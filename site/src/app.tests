@@ -26,6 +26,7 @@ test "the prologue shows once, and the rules can be read again" {
 test "the page and its ledger fit a phone, a tablet and a laptop" {
   set_time_limit(120s)
   tab = start()
+  hear(tab, "Kawit")
   stake(tab, "thorn hedge", 9, 9)
   for width in [360, 820, 1100] {
     tab.resize(width, 800)

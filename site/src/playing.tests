@@ -30,6 +30,11 @@ pub fn measure(tab: BrowserTab, boundary: Str) {
   tab.click("Measure the {boundary}")
 }
 
+pub fn wade_out(tab: BrowserTab) {
+  tab.click(role(:tab, "Measure"))
+  tab.click("Wade out")
+}
+
 pub fn take_rope(tab: BrowserTab, boundary: Str) {
   tab.click(role(:tab, "Stake"))
   tab.click("Take the rope to the {boundary}")

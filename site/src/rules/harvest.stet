@@ -44,7 +44,9 @@ pub fn sacks(game: Game, household: Household) -> Int {
   game.survey.likely_beds(household) * sacks_a_bed * seedbed(game, household) / 100
 }
 
-// A household eats three fifths of what its old field gave in a perfect year.
 pub fn sacks_needed(game: Game, household: Household) -> Int {
-  game.village.old_beds(household) * sacks_a_bed * 3 / 5
+  sacks_eaten(game.village.old_beds(household))
 }
+
+// A household eats three fifths of what its old field gave in a perfect year.
+pub fn sacks_eaten(old_beds: Int) -> Int { old_beds * sacks_a_bed * 3 / 5 }

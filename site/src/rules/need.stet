@@ -1,12 +1,37 @@
 // What the player may be told of the sacks that a household needs.
 import ./game { Game }
-import ./harvest { sacks, sacks_needed }
+import ./harvest { sacks, sacks_eaten, sacks_needed }
 import ./land { Boundary, Household, bank_edge }
+import ./trust { believed_beds, expected_beds }
 
 pub type Need = unknown | own_word(Int) | known(Int)
 
 pub fn shown_need(game: Game, household: Household) -> Need {
-  :known(sacks_needed(game, household))
+  spec is_known = game.is_over
+    or ((household != :merit or game.knows_of_loss()) and every boundary: Boundary {
+      game.is_proved(boundary) or (household != boundary.inland and household != boundary.riverward)
+    })
+
+  spec given_up = if game.has_agreed(household) { game.village.share_of_loss(household) } else { 0 }
+  claim match result {
+    :known(needed) => is_known and needed == game.village.old_beds(household) * 24 / 10
+    :own_word(needed) => not is_known
+      and game.has_heard(household)
+      and needed == (expected_beds(game, household) + given_up) * 24 / 10
+    :unknown => not is_known and not game.has_heard(household)
+  }
+
+  if game.is_over or is_field_proved(game, household) {
+    return :known(sacks_needed(game, household))
+  }
+
+  if not game.has_heard(household) { return :unknown }
+  :own_word(sacks_eaten(believed_beds(game, household)))
+}
+
+fn is_field_proved(game: Game, household: Household) -> Bool {
+  household.boundaries().all(boundary => game.is_proved(boundary))
+    and (household.river_edge != bank_edge or game.knows_of_loss())
 }
 
 // Whether the ledger marks a harvest as short. Who's fed goes by the true need instead.

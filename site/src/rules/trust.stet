@@ -63,10 +63,15 @@ fn stakes_moved(game: Game, household: Household) -> Int {
 
 // A household expects what it remembers, less what has been disproved and what it has given up.
 pub fn expected_beds(game: Game, household: Household) -> Int {
+  given_up = if game.has_agreed(household) { game.village.share_of_loss(household) } else { 0 }
+  believed_beds(game, household) - given_up
+}
+
+// The size of its old field, as a household now tells it.
+pub fn believed_beds(game: Game, household: Household) -> Int {
   inland = believed_line(game, household, household.inland_edge)
   riverward = believed_line(game, household, household.river_edge)
-  given_up = if game.has_agreed(household) { game.village.share_of_loss(household) } else { 0 }
-  beds_between(inland, riverward) - given_up
+  beds_between(inland, riverward)
 }
 
 fn believed_line(game: Game, household: Household, edge: Edge) -> Line {

@@ -52,6 +52,12 @@ pub view HowToPlay(on.close) {
         " evenly and sown today."
       </p>
       <p>
+        <b>"Need "</b>
+        "is “?” until you hear a household. Then it's marked “says”, since you have only their own"
+        " word for it. The true need shows once you've proved every edge of their old field, or"
+        " the season is over. A harvest below the need that's shown is bold and red."
+      </p>
+      <p>
         <b>"Trust "</b>
         "grows when you listen, prove lines and give people what they expect. They expect what"
         " they remember, until you prove otherwise or they agree to less. Calling an honest"

@@ -1,5 +1,5 @@
 import test_tabs { css, open_tab }
-import ../playing { hear, ledger, pass_mornings, stake, start }
+import ../playing { hear, ledger, measure, pass_mornings, stake, start, wade_out }
 
 with test_tabs
 
@@ -21,14 +21,15 @@ test "a sown plot keeps its harvest while the others' forecasts dry up" {
   expect ledger(tab, "Damp") == ["94%", "94%", "94%", "90%", "86%", "100%"]
   expect ledger(tab, "Trust") == ["45", "45", "45", "45", "45", "60"]
   expect ledger(tab, "Harvest")
-    == ["≈78 / 81", "≈78 / 60", "≈78 / 57", "≈75 / 48", "≈72 / 52", "84 / 45"]
-  expect tab.texts(css(".hungry")) == ["≈78 / 81"]
+    == ["≈78 / ?", "≈78 / ?", "≈78 / ?", "≈75 / ?", "≈72 / ?", "84 / says 55"]
+  expect tab.count(css(".hungry")) == 0
   expect tab.texts(css(".total")) == ["21 staked + 105 unclaimed = 126 beds of land"]
 }
 
 test "a harvest that's just enough isn't marked as hunger" {
   tab = start()
   pass_mornings(tab, 5)
+  measure(tab, "thorn hedge")
   stake(tab, "thorn hedge", 7, 6)
   expect ledger(tab, "Harvest")[5] == "45 / 45" and tab.count(css(".hungry")) == 0
 }
@@ -46,4 +47,44 @@ test "the first screen gives away no need, and the harvest shows them all" {
   tab.click("End the season")
   tab.click("Go to the harvest")
   expect tab.texts(css(".hungry")) == ["0 / 81", "0 / 60", "0 / 57", "0 / 48", "0 / 52", "0 / 45"]
+}
+
+test "a household's word falls when it confesses, but not when it agrees to share" {
+  tab = start()
+  hear(tab, "Kawit")
+  expect ledger(tab, "Expects")[1] == "40" and tab.texts(css(".hungry")) == ["≈84 / says 96"]
+  tab.click("Call it a lie")
+  expect (ledger(tab, "Expects")[1], ledger(tab, "Harvest")[1]) == ("29", "≈84 / says 69")
+  expect tab.count(css(".hungry")) == 0
+  wade_out(tab)
+  tab.click("Hear")
+  tab.click("Ask to give up 4 beds")
+  expect (ledger(tab, "Expects")[1], ledger(tab, "Harvest")[1]) == ("25", "≈84 / says 69")
+}
+
+test "a true need shows once each of the household's lines is proved, heard or not" {
+  tab = start()
+  hear(tab, "Ipuy")
+  expect ledger(tab, "Harvest")[5] == "≈80 / says 55"
+  measure(tab, "thorn hedge")
+  expect ledger(tab, "Harvest")[5] == "≈80 / says 55"
+  pass_mornings(tab, 3)
+  for boundary in ["thorn hedge", "cattle path"] { measure(tab, boundary) }
+  expect ledger(tab, "Harvest")[3..] == ["≈85 / ?", "≈81 / 52", "≈77 / 45"]
+}
+
+test "Merit's word stands until the channel is proved, though the loss is known" {
+  tab = start()
+  wade_out(tab)
+  hear(tab, "Merit")
+  expect tab.texts(css(".hungry")) == ["≈88 / says 91"]
+  pass_mornings(tab, 7)
+  measure(tab, "old channel")
+  expect ledger(tab, "Harvest")[0] == "≈81 / 81" and tab.count(css(".hungry")) == 0
+}
+
+test "the rules explain the mark on a household's own word" {
+  tab = start()
+  tab.click("How to play")
+  expect tab.has_text(css("dialog"), "marked “says”, since you have only their own word for it")
 }
