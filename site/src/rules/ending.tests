@@ -45,3 +45,30 @@ test "of two who gain alike, the one nearer the desert is named, though the othe
   expect ending_of([(13, 11), (21, 20), (32, 29), (42, 43), (59, 56)]) == :favorite(:ipuy)
   expect ending_of([(13, 11), (21, 20), (32, 29), (42, 43), (59, 57)]) == :lie_rewarded(:kawit)
 }
+
+test "a liar who's even one bed ahead spoils a divided loss" {
+  (ditch, beds_ahead, expected) = each(
+    ((32, 34), 4, Ending.favorite(:kawit)),
+    ((34, 35), 1, Ending.favorite(:kawit)),
+    ((34, 36), 0, Ending.shared),
+  )
+
+  game = replay(1, line_a_day([(7, 7), (16, 15), (24, 22), ditch, (48, 47)]))
+  expect game.survey.beds(:kawit) == 25 + beds_ahead
+  expect ending(game.village, game.survey) == expected
+}
+
+// In flood 8, Ipuy lies about the hedge, which ran from knot 11 to knot 10.
+test "a liar's small gain is a lie taking root if both stakes follow the lie by two knots" {
+  (hedge, expected) =
+    each(((13, 12), Ending.lie_rewarded(:ipuy)), ((14, 11), Ending.favorite(:ipuy)))
+  game = replay(8, line_a_day([hedge, (20, 22), (27, 27), (39, 40), (49, 49)]))
+  expect game.survey.beds(:ipuy) == 21 + 4
+  expect ending(game.village, game.survey) == expected
+}
+
+test "a liar who spoils a divided loss is named, though someone else gains more" {
+  game = replay(1, line_a_day([(11, 10), (19, 18), (27, 24), (35, 36), (49, 48)]))
+  expect (game.survey.beds(:ipuy), game.survey.beds(:kawit)) == (19 + 2, 25 + 1)
+  expect ending(game.village, game.survey) == :favorite(:kawit)
+}
