@@ -50,6 +50,11 @@ pub fn ending(village: Village, survey: Survey) -> Ending {
     }
   }
 
+  // Nobody is praised for a sharing that paid the liar.
+  claim if result == :shared {
+    survey.beds(village.liar()) <= village.old_beds(village.liar())
+  }
+
   claim if result is :liar_pays(who) | :scapegoat(who) {
     burden(village, survey, who) > 3 and (who == village.liar()) == (result is :liar_pays(_))
   }
