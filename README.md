@@ -13,9 +13,6 @@ tried only in Chromium.
 
 ## Open questions
 
-- **May the liar come out ahead in "The Loss Divided"?** For now, anyone may gain up to four beds in
-  it. In flood 1, stakes at 7/7, 16/15, 24/22, 32/34 and 48/47 give Kawit the liar four more, and the
-  honest lose 22 where the river took 18. Forbidding that would need another ending for such stakes.
 - **Should the plates and speeches follow the game?** Their words are fixed. The flax's plate says
   "Nobody has sown yet" even if someone has, and Merit "cannot find the tree" after it's been found.
 
@@ -68,7 +65,9 @@ The ending is the first of these that fits. A tie goes to the household nearest 
 | The Letter of the Mud | Every stake is within a knot of the truth | Merit bears the loss, but for two beds at most |
 | A Lie Takes Root | The largest gain is five beds or more, and is the liar's, and both stakes of the line that they lied about are at least two knots from the truth, on the lie's side | |
 | A Friend with a Rope | The largest gain is five beds or more, whoever has it | |
-| The Loss Divided | Nobody loses more than three beds beyond a fair share | No two households bear the whole loss, and Merit is spared at least seven beds of it |
+| A Lie Takes Root | Nobody loses more than three beds beyond a fair share, but the liar is a bed or more ahead, and both stakes follow the lie as above | It names the liar, whoever gained most |
+| A Friend with a Rope | The same, but the stakes don't both follow the lie | It names the liar, whoever gained most |
+| The Loss Divided | Nobody loses more than three beds beyond a fair share | The liar has no more beds than before the flood. No two households bear the whole loss, and Merit is spared at least seven beds of it |
 | The Price of a Story | The liar loses most beyond a fair share | They lose at least six beds, but less than the river took |
 | Downhill, Like Water | Merit does | She loses at least six beds |
 | The Flood Moves Inland | Someone else does | They lose at least six beds |

@@ -1,11 +1,11 @@
 // How the story ends. It sees only the truth and the stakes, so nothing else can sway it.
-import ./ending_terms { gain, is_all_as_it_was, is_believed, is_earned }
+import ./ending_terms { gain, is_all_as_it_was, is_believed, is_earned, is_spread }
 import ./land { Boundary, Dike, Household }
 import ./survey { Survey }
 import ./village { Village, shares_make_up_the_loss }
 
 // A gain of this many beds is too large to be a slip of the rope.
-const windfall = 5
+pub const windfall = 5
 
 // A household may bear this many beds beyond its share before the loss stops counting as shared.
 const tolerable_burden = 3
@@ -40,7 +40,7 @@ pub fn ending(village: Village, survey: Survey) -> Ending {
   claim (result == :unsown) == not survey.is_complete()
   claim (result == :old_lines) == is_all_as_it_was(village, survey)
   claim if result is :lie_rewarded(who) | :favorite(who) {
-    survey.beds(who) >= village.old_beds(who) + 5
+    survey.beds(who) >= village.old_beds(who) + (if who == village.liar() { 1 } else { 5 })
       and is_believed(village, survey, who) == (result is :lie_rewarded(_))
   }
 
@@ -66,15 +66,22 @@ pub fn ending(village: Village, survey: Survey) -> Ending {
 
   prove every who: Household { loss(village, survey, who) == -gain(village, survey, who) }
   luckiest = Household.all.min_by(who => loss(village, survey, who)) else panic("there are six")
-  if loss(village, survey, luckiest) <= -windfall {
-    is_by_lying = luckiest == village.liar() and is_lie_staked(village, survey)
-    return if is_by_lying { :lie_rewarded(luckiest) } else { :favorite(luckiest) }
-  }
+  if loss(village, survey, luckiest) <= -windfall { return unfair_gain(village, survey, luckiest) }
 
   bearer = Household.all.max_by(who => burden(village, survey, who)) else panic("there are six")
-  if burden(village, survey, bearer) <= tolerable_burden { return :shared }
+  if burden(village, survey, bearer) <= tolerable_burden {
+    prove is_spread(village, survey)
+    is_liar_ahead = loss(village, survey, village.liar()) < 0
+    return if is_liar_ahead { unfair_gain(village, survey, village.liar()) } else { :shared }
+  }
+
   if bearer == village.liar() { return :liar_pays(bearer) }
   if bearer == :merit { :widow_pays } else { :scapegoat(bearer) }
+}
+
+fn unfair_gain(village: Village, survey: Survey, who: Household) -> Ending {
+  is_by_lying = who == village.liar() and is_lie_staked(village, survey)
+  if is_by_lying { :lie_rewarded(who) } else { :favorite(who) }
 }
 
 // No tale blames the surveyor for a loss that nobody bore, or praises a sharing that didn't happen.

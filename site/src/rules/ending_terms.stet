@@ -12,12 +12,11 @@ pub spec fn is_earned(village: Village, survey: Survey, outcome: Ending) -> Bool
     :unsown => not is_all_staked(survey)
     :old_lines => is_all_as_it_was(village, survey)
     :lie_rewarded(who) =>
-      is_redrawn and gains_most(village, survey, who) and is_believed(village, survey, who)
+      is_redrawn and is_favored(village, survey, who) and is_believed(village, survey, who)
     :favorite(who) =>
-      is_redrawn and gains_most(village, survey, who) and not is_believed(village, survey, who)
-    :shared => is_redrawn
-      and not has_windfall
-      and every who: Household { excess(village, survey, who) <= 3 }
+      is_redrawn and is_favored(village, survey, who) and not is_believed(village, survey, who)
+    :shared =>
+      is_redrawn and is_spread(village, survey) and gain(village, survey, village.liar()) <= 0
     :liar_pays(who) =>
       is_redrawn and not has_windfall and bears_most(village, survey, who) and who == village.liar()
     :widow_pays => is_redrawn and not has_windfall and bears_most(village, survey, :merit)
@@ -50,6 +49,19 @@ pub spec fn is_believed(village: Village, survey: Survey, who: Household) -> Boo
     story = village.memory(who, village.lie.edge).at(dike)
     survey.stake(village.lie, dike) is some(knot) and knot > truth + 1 and story > truth + 1
   }
+}
+
+// Nobody has a windfall, and nobody bears much more than a share.
+pub spec fn is_spread(village: Village, survey: Survey) -> Bool {
+  every who: Household {
+    gain(village, survey, who) < 5 and excess(village, survey, who) <= 3
+  }
+}
+
+// They have the largest windfall, or they lied and are ahead where the loss is otherwise spread.
+spec fn is_favored(village: Village, survey: Survey, who: Household) -> Bool {
+  gains_most(village, survey, who)
+    or (who == village.liar() and gain(village, survey, who) >= 1 and is_spread(village, survey))
 }
 
 // Here and in bears_most, a tie goes to the household that's nearest the desert.

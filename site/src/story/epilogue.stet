@@ -1,5 +1,5 @@
 // What came of it all: for the village, for each household, and for the surveyor.
-import ../rules/ending { Ending, honest_losers, loss }
+import ../rules/ending { Ending, honest_losers, loss, windfall }
 import ../rules/game { Game }
 import ../rules/harvest { sacks, sacks_needed }
 import ../rules/land { Household }
@@ -17,7 +17,7 @@ pub table title(ending: Ending) -> Str {
   :scapegoat(_)    => "The Flood Moves Inland"
 }
 
-pub fn tale(ending: Ending) -> Text {
+pub fn tale(game: Game, ending: Ending) -> Text {
   match ending {
     :unsown => "The scribe came, and there was ground that you had given to nobody. It grew the"
       + " finest sedge and poppies that I ever saw. I have drawn them all, and cannot eat the"
@@ -28,9 +28,9 @@ pub fn tale(ending: Ending) -> Text {
     :lie_rewarded(who) => "{who.title} told you a story, and you drove stakes through it. They"
       + " will dig along your line now, and things will seed there. After the next flood the mud"
       + " will swear to it, quite truthfully. That is what frightens me."
-    :favorite(who) => "In a year when there was less land, {who.title} came out with a good deal"
-      + " more. Perhaps you had your reasons. The village has thought of several, and one of them"
-      + " has been set to music."
+    :favorite(who) => "In a year when there was less land, {who.title} came out with"
+      + " {how_much(game, who)} more. Perhaps you had your reasons. The village has thought of"
+      + " several, and one of them has been set to music."
     :shared => "You did not put things back as they were. You walked the lines uphill, until the"
       + " river's bite was spread across the village. The old signs came up in the wrong people's"
       + " barley, and were hoed. Next flood, the mud will remember this instead."
@@ -44,6 +44,11 @@ pub fn tale(ending: Ending) -> Text {
       + " finished, the hole had moved to {who.title}'s field. One can forgive a river, which has"
       + " no idea what it is doing. You had a rope."
   }
+}
+
+fn how_much(game: Game, favorite: Household) -> Text {
+  gain = -loss(game.village, game.survey, favorite)
+  if gain >= windfall { "a good deal" } else { beds(gain) }
 }
 
 pub fn reckoning(game: Game) -> Text {

@@ -15,7 +15,7 @@ test "any stakes in any flood lead to a story" (
   })
 
   game = replay(seed, line_a_day(knots) + more + [:seal])
-  expect not tale(ending(game.village, game.survey)).is_empty()
+  expect not tale(game, ending(game.village, game.survey)).is_empty()
   expect not reckoning(game).ends_with("honest: .")
   expect Household.all.all(household => fate(game, household).ends_with("."))
 }
@@ -32,7 +32,20 @@ test "each ending has its own title, and a tale that names the right household" 
     (Ending.scapegoat(:userhat), "The Flood Moves Inland", "moved to Userhat's field"),
   )
 
-  expect title(outcome) == heading and tale(outcome).contains(words)
+  // Only the favorite's tale looks at the game, and here Nakht is five beds ahead.
+  game = replay(1, line_a_day([(10, 9), (24, 22)]))
+  expect title(outcome) == heading and tale(game, outcome).contains(words)
+}
+
+test "a gain of under five beds is counted, and isn't called a good deal" {
+  (ditch, channel, words) = each(
+    ((34, 35), (48, 47), "1 bed"),
+    ((32, 34), (48, 47), "4 beds"),
+    ((32, 34), (49, 47), "a good deal"),
+  )
+
+  game = replay(1, line_a_day([(7, 7), (16, 15), (24, 22), ditch, channel]))
+  expect tale(game, ending(game.village, game.survey)).contains("Kawit came out with {words} more.")
 }
 
 test "a household with just the sacks that it needs is fed, and with one fewer isn't" {

@@ -14,7 +14,7 @@ pub view HarvestHome() {
 
   <article class="ending">
     <h2 tabindex="-1" autofocus>{epilogue.title(@outcome)}</h2>
-    <p class="tale">{epilogue.tale(@outcome)}</p>
+    <p class="tale">{epilogue.tale(@game, @outcome)}</p>
     <p class="reckoning">{epilogue.reckoning(@game)}</p>
     <ul>
       for household in reverse Household.all {

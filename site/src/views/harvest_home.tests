@@ -1,5 +1,5 @@
 import test_tabs { BrowserTab, css }
-import ../playing { ledger, pass_mornings, stake, start }
+import ../playing { ledger, pass_mornings, stake, start, start_flood }
 import ../rules/land { Boundary }
 import ../rules/plays { old_knots }
 
@@ -52,6 +52,22 @@ test "a liar who gains across an honest line is a favorite, and no lie takes roo
   tab.click("Go to the harvest")
   expect tab.texts(css(".ending h2")) == ["A Friend with a Rope"]
   expect tab.has_text(css(".ending"), "Kawit came out with a good deal more.")
+}
+
+test "a liar who's four beds ahead is named, and the loss isn't called divided" {
+  set_time_limit(120s)
+  (flood, knots, heading, liar) = each(
+    (1, [(7, 7), (16, 15), (24, 22), (32, 34), (48, 47)], "A Friend with a Rope", "Kawit"),
+    (8, [(13, 12), (20, 22), (27, 27), (39, 40), (49, 49)], "A Lie Takes Root", "Ipuy"),
+  )
+
+  tab = start_flood(flood)
+  stake_a_line_a_day(tab, knots)
+  tab.click("Seal the survey")
+  tab.click("Go to the harvest")
+  expect tab.texts(css(".ending h2")) == [heading]
+  tale = tab.texts(css(".tale"))[0]
+  expect tale.contains(liar) and not tale.contains("a good deal more")
 }
 
 test "the last morning warns of unstaked fields, which then grow nothing" {
