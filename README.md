@@ -11,11 +11,6 @@ tried only in Chromium.
     stet test           # needs Node 22.15 or later, and Chromium
     stet prove
 
-## Open questions
-
-- **Should the plates and speeches follow the game?** Their words are fixed. The flax's plate says
-  "Nobody has sown yet" even if someone has, and Merit "cannot find the tree" after it's been found.
-
 ## Playing
 
 There are twelve mornings, with four tasks in each.
@@ -54,6 +49,7 @@ tested.
 | The land adds up | Plots and unclaimed ground equal the land there is, which never changes. Stakes stay in order, with at least five knots for each plot. A new stake is accepted exactly when the season is on, a task is left and there's that room. Each knot that a stake is off its old line hands one bed to a neighbor | The formula for an area, and the forecast for ground that isn't staked |
 | Someone honest must get less | Wherever the stakes go, a household other than the liar's has less than it had. The lost strip was all Merit's | The reckoning that names the losers |
 | The ending follows from the stakes | A stake stays where it was last driven. Each ending comes exactly when the table below says. Fair shares are at least two beds each, and add up to the loss | How the rest of the loss is shared out, and which words go with which ending. Every ending is reached in every flood, but for "The Price of a Story" in 522 of them |
+| The words are true of the game as played | | In 1,500 shuffled seasons, that each sentence about sowing, stakes, proof, the tree or who said what is true when it's shown, and that no entry in the daybook changes afterward. The test finds those sentences by their words, and the rest have only been read |
 | The soil dries | Every field is drier each morning than the last. A plot yields four sacks a bed, times the damp at sowing, and a household with no plot harvests nothing | Which morning a plot counts as sown, and who counts as fed |
 | Time is short | There are twelve mornings of four tasks, and only waiting turns the calendar. A refused move changes nothing, and nor does any move once the season is over. The page asks before it seals, or waits on what it shows as the last morning | Which other tasks are refused, that a double click counts once, and that a tab changes only the game that it shows |
 

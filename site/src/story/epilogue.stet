@@ -24,25 +24,25 @@ pub fn tale(game: Game, ending: Ending) -> Text {
       + " drawings. A wrong line would have fed someone."
     :old_lines => "Every stake stands within a knot of where the old one stood. The scribe had"
       + " never seen such work, and no court could fault it. So the river's bill was left with"
-      + " Merit. The mud told us just what was. It never claimed to know what should be."
-    :lie_rewarded(who) => "{who.title} told you a story, and you drove stakes through it. They"
-      + " will dig along your line now, and things will seed there. After the next flood the mud"
-      + " will swear to it, quite truthfully. That is what frightens me."
+      + " Merit. The mud knows just what was. It never claimed to know what should be."
+    :lie_rewarded(who) => "{who.title} invented a boundary, and your stakes strayed the same way."
+      + " People will dig along your line now, and things will seed there. After the next flood the"
+      + " mud will swear to it, quite truthfully. That is what frightens me."
     :favorite(who) => "In a year when there was less land, {who.title} came out with"
       + " {how_much(game, who)} more. Perhaps you had your reasons. The village has thought of"
       + " several, and one of them has been set to music."
-    :shared => "You did not put things back as they were. You walked the lines uphill, until the"
-      + " river's bite was spread across the village. The old signs came up in the wrong people's"
+    :shared => "You did not put things back as they were. You walked the river's bite uphill,"
+      + " until it was spread across the village. The old signs came up in the wrong people's"
       + " barley, and were hoed. Next flood, the mud will remember this instead."
-    :liar_pays(who) => "{who.title} lied, and {who.title} paid well over a fair share. It makes a"
-      + " good story, and the village enjoyed it for a month. But the river took more than the"
-      + " liar had to give, and the rest of that household had told no lies at all."
+    :liar_pays(who) => "{who.title} was the liar, and {who.title} paid well over a fair share. It"
+      + " makes a good story, and the village enjoyed it for a month. But the river took more than"
+      + " the liar had to give, and the rest of that household had told no lies at all."
     :widow_pays => "Your lines are not quite the old ones, and not quite fair ones either. Too"
       + " much of the loss rolled down the slope, as things do, until it came to Merit, who had"
       + " nobody below her. I notice that this is how it is usually done."
     :scapegoat(who) => "The river took its strip from the bank, and by the time that you had"
-      + " finished, the hole had moved to {who.title}'s field. One can forgive a river, which has"
-      + " no idea what it is doing. You had a rope."
+      + " finished, too much of the hole had moved to {who.title}'s field. One can forgive a"
+      + " river, which has no idea what it is doing. You had a rope."
   }
 }
 
@@ -77,7 +77,7 @@ table fortune(household: Household, is_fed: Bool) -> Str {
   :kawit   | true  => "clears her debt, and the beer improves."
   :kawit   | false => "borrows again, against next year's mud."
   :merit   | true  => "brings in enough, and her boy plants a tamarisk."
-  :merit   | false => "sells the ferry, and gleans in her neighbors' fields."
+  :merit   | false => "sells the ferry, and goes gleaning in the next village."
 }
 
 table regard(household: Household, is_friend: Bool) -> Str {

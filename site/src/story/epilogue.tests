@@ -24,10 +24,10 @@ test "each ending has its own title, and a tale that names the right household" 
   (outcome, heading, words) = each(
     (Ending.unsown, "The Year of Sedge", "ground that you had given to nobody"),
     (Ending.old_lines, "The Letter of the Mud", "Every stake stands within a knot"),
-    (Ending.lie_rewarded(:senet), "A Lie Takes Root", "Senet told you a story"),
+    (Ending.lie_rewarded(:senet), "A Lie Takes Root", "Senet invented a boundary"),
     (Ending.favorite(:nakht), "A Friend with a Rope", "Nakht came out with a good deal more"),
     (Ending.shared, "The Loss Divided", "spread across the village"),
-    (Ending.liar_pays(:ipuy), "The Price of a Story", "Ipuy lied, and Ipuy paid"),
+    (Ending.liar_pays(:ipuy), "The Price of a Story", "Ipuy was the liar, and Ipuy paid"),
     (Ending.widow_pays, "Downhill, Like Water", "until it came to Merit"),
     (Ending.scapegoat(:userhat), "The Flood Moves Inland", "moved to Userhat's field"),
   )

@@ -33,7 +33,7 @@ const ipuy = Family {
   confession: "Three girls, and one small field to split among them when I go. I thought: who will"
     + " check an old man's memory? I had forgotten about the roots.",
   outrage: "I held you on my knee when you were stung. Go away. I am going to tell the bees.",
-  consent: "A hive that loses a comb does not make one bee go hungry. Move the stake, child.",
+  consent: "A hive that loses a comb does not make one bee go hungry. Take my share, child.",
   refusal: "The river has never once come up here to do me a favor. Why should I pay its debts?",
 }
 
@@ -49,7 +49,7 @@ const nakht = Family {
     + " and shout at me. It has been a quiet year.",
   outrage: "The last man who called me that is in Nubia. Parts of him.",
   consent: "On the march, when a waterskin burst, every man drank less. Take it.",
-  refusal: "I gave up ground once, under a better officer than you. Show me that you know your work.",
+  refusal: "I gave up ground once, under a better officer than you. I did not care for it.",
 }
 
 const senet = Family {
@@ -64,7 +64,7 @@ const senet = Family {
     + " comes to in land, and I remembered exactly that much.",
   outrage: "Find one false thread in anything that I ever made. Go on. I will wait.",
   consent: "When cloth shrinks, it shrinks all over. Otherwise it tears. Very well.",
-  refusal: "I have given enough on credit in this village. Bring me proof, and then ask.",
+  refusal: "I have given enough on credit in this village. Most of it is buried.",
 }
 
 const userhat = Family {
@@ -105,10 +105,10 @@ const merit = Family {
     + " than there is room for, and the whole village has noticed.",
   testimony: "I know what they are saying. But it was a wide field. I used to carry his dinner"
     + " from the channel to the tamarisk where he tied the boat, and it was cold when I got there."
-    + " Now it is a few steps to the water, and I cannot find the tree.",
+    + " Now it is a few steps to the water, and not one tree on the bank.",
   aside: "Merit's field, as she tells it, ends well out in the Nile. A liar would have done better.",
   confession: "",
-  outrage: "You too, then. I thought that you might at least have gone and looked.",
+  outrage: "You too, then. I thought that someone with a rope might know better.",
   consent: "So I was not mad. Thank you. I can bear my part, if it is only my part.",
   refusal: "",
 }

@@ -14,10 +14,9 @@ const dawns: [Text; last_morning] = [
     + " the soil.",
   "North wind. This is the last soft morning on Ipuy's field. After it the crust comes down the"
     + " slope, a field a day.",
-  "The first cracks, up by the desert. The seed barley is sprouting in its baskets, and so are"
-    + " tempers.",
-  "Half our mornings are nearly gone. Merit was at the water's edge before dawn, looking at"
-    + " nothing that I could see.",
+  "The first cracks, up by the desert. I have found one or two in people's tempers as well.",
+  "Half our mornings are nearly gone. Merit was at the water's edge before dawn, and did not"
+    + " turn around when I greeted her.",
   "Cranes going over, very high. They have no boundaries, and quarrel all the same.",
   "The river fell a full cubit in the night. The next village has finished sowing, and has come to"
     + " watch.",
@@ -51,7 +50,7 @@ pub fn remark(game: Game, entry: Entry) -> Text {
     :insulted(who) =>
       "{who.title} was not lying, only remembering. I studied a beetle until it was over."
     :agreed(who) => "{who.title} will accept {beds(game.village.share_of_loss(who))} less. It's"
-      + " only words until your stakes say so."
+      + " only words unless your stakes say so."
     :declined(who) => "{who.title} says no. People refuse when they don't trust the rope, or when"
       + " they have something to hide from it."
     :measured(boundary) => measuring(game, boundary, entry.morning)
@@ -60,7 +59,7 @@ pub fn remark(game: Game, entry: Entry) -> Text {
       + " {dike.name} dike. {boundary.inland.title} and {boundary.riverward.title} both came to"
       + " see that it was upright."
     :staked(boundary, dike, knot, true) => "You moved the {boundary.title}'s {dike.name} stake to"
-      + " knot {knot}. Whatever was sown beside it must be sown again. The sparrows are grateful."
+      + " knot {knot}. Whatever was sown beside it must be sown again. The sparrows live in hope."
   }
 }
 
@@ -92,7 +91,7 @@ fn measuring(game: Game, boundary: Boundary, morning: Morning) -> Text {
   line = game.village.old_lines[boundary.edge]
   "Two signs, and the rope drawn tight over both. The {boundary.title} ran from knot {line.north}"
     + " to knot {line.south}. {boundary.inland.title} and {boundary.riverward.title} saw it done,"
-    + " and now recall having always said so."
+    + " and will go by it, whatever they prefer to remember."
 }
 
 pub fn beds(count: Int) -> Text { count.with_noun("bed", "beds") }

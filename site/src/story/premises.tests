@@ -30,29 +30,14 @@ const timeless = [
   "had told no lies at all",
   "Whatever was sown beside it",
   "has told the bees",
+  "not one tree on the bank",
+  "unless your stakes say so",
 ]
 
 // The rest, each with whether it's true of the game just now.
 fn premises(game: Game) -> List<(Str, Bool)> {
   (village, survey) = (game.village, game.survey)
-  plots = Household.all.count(who => survey.has_plot(who))
-  has_heard_liar = game.has_heard(village.liar())
   [
-    ("Nobody has sown yet", plots == 0),
-    ("seed barley is sprouting in its baskets", plots < 6),
-    ("looking at nothing that I could see", not game.knows_of_loss()),
-    ("cannot find the tree", not game.knows_of_loss()),
-    ("have gone and looked", not game.has_happened(:sounded_river)),
-    ("Bring me proof", not (game.is_proved(:path) and game.is_proved(:flax))),
-    ("Move the stake", not drifts(game, [:hedge]).is_empty()),
-    ("until your stakes say so", not survey.is_complete()),
-    ("The sparrows are grateful", plots > 0),
-    ("her neighbors' fields", plots > 0),
-    ("The mud told us just what was", game.finds().size == 11),
-    // A proof changes what people expect, but never what they say that they remember.
-    ("recall having always said so", false),
-    ("told you a story", has_heard_liar),
-    (" lied, and", has_heard_liar),
     ("there is a tree standing in it", game.knows_of_loss()),
     ("you walked into a tree", game.has_happened(:sounded_river)),
     ("The mud has said all", game.finds().size == 11),
@@ -60,7 +45,8 @@ fn premises(game: Game) -> List<(Str, Bool)> {
     ("You moved the", game.daybook.last()?.event is some(:staked(_, _, _, true))),
     ("Every stake stands within a knot", drifts(game, Boundary.all).all(knots => knots.abs() <= 1)),
     ("not quite the old ones", drifts(game, Boundary.all).any(knots => knots != 0)),
-    ("walked the lines uphill", Boundary.all.all(line => drifts(game, [line]).sum() < 0)),
+    ("your stakes strayed the same way", drifts(game, [village.lie]).all(knots => knots >= 2)),
+    ("walked the river's bite uphill", loss(village, survey, :merit) < village.lost_beds()),
     ("a good deal more", Household.all.any(who => loss(village, survey, who) <= -5)),
   ]
 }

@@ -57,7 +57,7 @@ pub fn field_note(specimen: Specimen) -> Text {
     :halfa => "Nothing else will push through ground that oxen have trodden for sixty years."
       + " Your rope is twisted from this very grass, so you might say that it has come up to"
       + " show a relation the way."
-    :flax => "Nobody has sown yet, and here is flax. The sheaves were always stood along the edge"
+    :flax => "Nobody asked for it, and here is flax. The sheaves were always stood along the edge"
       + " of the field, and they dribbled seed where they stood. It is only a green thread so far."
       + " I have drawn it in flower, because I am old and cannot always wait."
     :poppy => "The weeders pull poppies from the flax and throw them just as far as the neighbor's"

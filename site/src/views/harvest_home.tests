@@ -28,7 +28,8 @@ test "restoring the old lines leaves Merit with the whole loss" {
   expect ledger(tab, "Harvest")
     == ["61 / 81", "96 / 60", "93 / 57", "78 / 48", "87 / 52", "76 / 45"]
   expect tab.texts(css(".ending li"))[..2] == [
-    "Merit sells the ferry, and gleans in her neighbors' fields. She is always very polite to you.",
+    "Merit sells the ferry, and goes gleaning in the next village. She is always very polite"
+      + " to you.",
     "Kawit clears her debt, and the beer improves. Your jug is mostly Nile.",
   ]
   expect tab.count(css(".old-line")) == 5 and tab.count(css(".ripe")) == 6

@@ -21,7 +21,7 @@ pub view Staking() {
     <div class="guides">
       <i>
         if @guides.is_empty() {
-          "Drag the rope on the map. You know nothing of this line yet."
+          "Drag the rope on the map. You have no line to lay it on yet."
         } else {
           "Drag the rope, or lay it on"
         }

@@ -39,6 +39,14 @@ test "the rope can be laid only on lines that the player knows" {
   expect tab.texts(css(".handle text")) == ["8", "8"]
 }
 
+test "the rope's hint allows for a sign that's been measured" {
+  tab = start()
+  measure(tab, "thorn hedge")
+  take_rope(tab, "thorn hedge")
+  expect tab.texts(css(".guides"))
+    == ["Drag the rope on the map. You have no line to lay it on yet."]
+}
+
 test "a stake can't crowd its neighbor, and the page says why" {
   tab = start()
   stake(tab, "thorn hedge", 12, 7)
