@@ -129,3 +129,20 @@ test "each household's memory is drawn as it tells it, the lie included" {
     pass_mornings(tab, 1)
   }
 }
+
+fn hear_everyone(tab: BrowserTab) {
+  for household in Household.all {
+    hear(tab, household.title)
+    if household == :senet { pass_mornings(tab, 1) }
+  }
+}
+
+test "on the dry mud, Nakht's two lines are edged in ink, and each has his name" {
+  set_time_limit(120s)
+  tab = start_flood(42)
+  hear_everyone(tab)
+  pass_mornings(tab, 8)
+  expect tab.is_visible("Morning 10 of 12")
+  expect tab.texts(css(".memory-tag[data-household=nakht]")) == ["Nakht", "Nakht"]
+  expect tab.count(css(".memory-line[data-household=nakht]:has([stroke='#2f2216'])")) == 2
+}
