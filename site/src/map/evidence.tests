@@ -4,6 +4,7 @@ import ../rules/finds { Specimen }
 import ../rules/land { Boundary, Household }
 import ../rules/village { Village }
 import ../story/specimens { label }
+import ./layout { line_path }
 
 with test_tabs
 
@@ -145,4 +146,42 @@ test "on the dry mud, Nakht's two lines are edged in ink, and each has his name"
   expect tab.is_visible("Morning 10 of 12")
   expect tab.texts(css(".memory-tag[data-household=nakht]")) == ["Nakht", "Nakht"]
   expect tab.count(css(".memory-line[data-household=nakht]:has([stroke='#2f2216'])")) == 2
+}
+
+// WCAG's relative luminance of an element's stroke, which is written like "#f08d62".
+fn luminance(tab: BrowserTab, selector: Str) -> F64 {
+  color = tab.attribute(css(selector), "stroke") else panic("no stroke")
+  [(1, 0.2126), (3, 0.7152), (5, 0.0722)].sum(((at, weight)) => {
+    level = F64(color[at..at + 2].parse_digits(16) else panic("not a color")) / 255.0
+    weight * ((level + 0.055) / 1.055).pow(2.4)
+  })
+}
+
+test "every memory brings its own contrast, and has its teller's name on it, clear of all else" {
+  set_time_limit(120s)
+  seed = each(1, 8, 42, 9999)
+  tab = start_flood(seed)
+  tab.set_reduced_motion(true)
+  hear_everyone(tab)
+  pass_mornings(tab, 8)
+  map = tab.bounding_box(css("#map"))
+  clutter = tab.bounding_boxes(css(".memory-tag rect, .halo, .holder"))
+  for who in Household.all {
+    edges = [who.inland_edge, who.river_edge].filter(edge => edge > 0)
+    tag = ".memory-tag[data-household={who.name}]"
+    expect tab.texts(css(tag)) == List<Text>.filled(edges.size, who.title)
+    for index, box in tab.bounding_boxes(css("{tag} rect")) {
+      line = Village(seed).memory(who, edges[index])
+      x = (box.x + box.width / 2.0 - map.x) * 800.0 / map.width
+      y = (box.y + box.height / 2.0 - map.y) * 900.0 / map.height
+      knots = F64(line.north) + F64(line.south - line.north) * (x - 50.0) / 700.0
+      expect (820.0 - 10.0 * knots - y).abs() < 1.0
+      expect clutter.count(other => other.overlaps(box)) == 1
+
+      strokes = ".memory-line[data-household={who.name}] [d='{line_path(line)}']"
+      (edging, core) =
+        (luminance(tab, "{strokes}:first-child"), luminance(tab, "{strokes}:last-child"))
+      expect (core + 0.05) / (edging + 0.05) >= 4.5
+    }
+  }
 }
