@@ -15,8 +15,8 @@ tried only in Chromium.
 
 There are twelve mornings, with four tasks in each.
 
-- **Hear** a household, and its memory goes on the map. Then you may call it a lie, or, once you
-  know what the river took, ask them to bear a part of the loss.
+- **Hear** a household, and its memory goes on the map, tagged with its name. Then you may call it a
+  lie, or, once you know what the river took, ask them to bear a part of the loss.
 - **Measure** the signs on a boundary. One tests a memory, and two prove the old line.
 - **Stake** each boundary at both dikes. Drag the rope or use the sliders, which costs nothing.
 - **Wait**, and more signs come up while the soil dries. Click a plate to read it.

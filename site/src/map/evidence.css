@@ -4,17 +4,6 @@
 .sign:hover .halo { opacity: 1 }
 .spot { fill: #fff; stroke: var(--ink); stroke-width: 2 }
 
-.remembered {
-  fill-opacity: 0;
-  stroke-width: 2;
-  stroke-dasharray: 9 7;
-  stroke-opacity: 0.6;
-  pointer-events: none;
-  transition: fill-opacity 0.3s;
-}
-
-.visited { fill-opacity: 0.22; stroke-width: 3; stroke-opacity: 1 }
-
 .old-line {
   stroke: white;
   stroke-width: 4.5;

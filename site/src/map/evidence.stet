@@ -1,11 +1,14 @@
 // What the player has learned, drawn where it lies.
-import ../art/people { look }
 import ../art/specimen { SpecimenDrawing }
 import ../desk
 import ../rules/finds { Find }
-import ../rules/land { Boundary, Household, bank_edge }
+import ../rules/land { Boundary, bank_edge }
 import ../season
 import ./layout { along_x, band_path, depth_y, line_path }
+
+// A sign stands in a pale disc, whose center is a little above its spot.
+pub const halo_radius = 33
+pub const halo_lift = 29
 
 pub view Sign(find: Find) {
   <g
@@ -15,26 +18,11 @@ pub view Sign(find: Find) {
     on.click={desk.show_plate(find.specimen)}
   >
     <g class="sprouting">
-      <circle class="halo" cy="-29" r="33"/>
+      <circle class="halo" cy={-halo_lift} r={halo_radius}/>
       <g transform="scale(0.54)"><SpecimenDrawing specimen={find.specimen}/></g>
     </g>
     <circle class="spot" r="4.5"/>
   </g>
-}
-
-// A household's field as it tells it. The one that's being visited is shaded in.
-pub view Memory(household: Household) {
-  live village = season.now.village
-  live near = @village.memory(household, household.inland_edge)
-  live far = @village.memory(household, household.river_edge)
-
-  <path
-    class="remembered"
-    class.visited={desk.tab == :hear and desk.household == household}
-    d={band_path(@near, @far)}
-    fill={look(household).color}
-    stroke={look(household).color}
-  />
 }
 
 // The old lines that have been proved. Once the season is over, there's no need to hide the rest.

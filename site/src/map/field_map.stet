@@ -4,9 +4,10 @@ import ../desk
 import ../rope
 import ../rules/land { Boundary, Household }
 import ../season
-import ./evidence { LostStrip, Memory, OldLines, Sign }
+import ./evidence { LostStrip, OldLines, Sign }
 import ./holdings { CropPatterns, Holder, Plot }
 import ./layout { height, knot_height, width }
+import ./memories { MemoryLines, MemoryTags }
 import ./mud { Mud }
 import ./scenery { Desert, River, Shore }
 import ./stakes { Rope, Stakes }
@@ -29,16 +30,15 @@ pub view FieldMap() {
     <Mud bank={@game.village.bank} morning={@game.morning}/>
     <CropPatterns/>
     for household in Household.all { <Plot household={household}/> }
-    for household in Household.all {
-      if @game.has_heard(household) and not @game.is_over { <Memory household={household}/> }
-    }
     if @game.knows_of_loss() or @game.is_over { <LostStrip/> }
     <OldLines/>
     <Shore bank={@game.village.bank}/>
     <Desert/>
     for boundary in Boundary.all { <Stakes boundary={boundary}/> }
+    if not @game.is_over { <MemoryLines/> }
     for household in Household.all { <Holder household={household}/> }
     if @has_rope { <Rope/> }
+    if not @game.is_over { <MemoryTags/> }
     for find in @game.finds() { <Sign find={find}/> }
   </svg>
 }
