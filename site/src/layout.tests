@@ -1,0 +1,48 @@
+import test_tabs { BrowserTab, css, open_tab, role }
+import ./playing { hear, pass_mornings, stake }
+import ./rules/land { Boundary }
+import ./rules/plays { old_knots }
+
+with test_tabs
+
+fn expect_whole_ledger(tab: BrowserTab) {
+  for (width, height) in [(1100, 640), (1366, 768), (1440, 900), (1280, 720)] {
+    tab.resize(width, height)
+    top = tab.bounding_box(css("body")).y
+    rows = tab.bounding_boxes(css(".ledger tbody tr, .total"))
+    expect rows.size == 7 and rows.all(row => row.y + row.height - top <= F64(height))
+    expect tab.bounding_boxes(css(".desk > :not(.ledger)")).all(box => not box.overlaps(rows[0]))
+  }
+
+  // At this last size, no button has had to be scrolled away to make room.
+  ledger = tab.bounding_box(css(".ledger"))
+  buttons = tab.bounding_boxes(css(".desk > :not(.ledger) button"))
+  expect not buttons.is_empty() and buttons.all(button => button.y + button.height <= ledger.y)
+}
+
+test "on a laptop, the whole ledger shows beside every screen of the game" {
+  set_time_limit(300s)
+  tab = open_tab("/")
+  tab.set_reduced_motion(true)
+  expect_whole_ledger(tab)
+  tab.click("Take up the rope")
+  hear(tab, "Merit")
+  for index, (north, south) in old_knots {
+    stake(tab, Boundary.all[index].title, north, south)
+    pass_mornings(tab, 1)
+  }
+
+  // The desk is at its fullest on morning 8, with the news of the river and the offer to seal.
+  pass_mornings(tab, 2)
+  for work in ["Hear", "Measure", "Stake", "Daybook"] {
+    tab.click(role(:tab, work))
+    expect_whole_ledger(tab)
+  }
+
+  tab.click("Seal the survey")
+  tab.click("Go to the harvest")
+  expect_whole_ledger(tab)
+  tab.click("Nebet's daybook")
+  expect_whole_ledger(tab)
+  expect tab.bounding_box(css(".daybook")).y + 100.0 < tab.bounding_box(css(".ledger")).y
+}
