@@ -99,4 +99,5 @@ rest of the page. The state is in season.stet, rope.stet and desk.stet.
 It uses Stet's look, data table, dialogs, tabs, popover, tooltips and icons. It leaves out
 extra/zoomable, because a drag on the map has to move the rope and the map always fits the width;
 toasts, because Nebet's remarks should stay until they've been read; and shortcuts, because a stray
-key shouldn't spend a task. The page is always light, since it's meant to be papyrus.
+key shouldn't spend a task. The page is always light, since it's meant to be papyrus. In a window of
+1100 by 720 or more the whole ledger stays in view, and what's above it scrolls if it has to.

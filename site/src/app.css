@@ -16,6 +16,26 @@ main {
 .desk { grid-area: desk; display: grid; grid-template-columns: minmax(0, 1fr); gap: 0.6rem }
 .frame { border: 2px solid var(--ink); box-shadow: 0 3px 14px #4a2f1240 }
 
+/* The ledger stays in view, and what's above it scrolls if it has to. In a lower window than this,
+   that would hide the buttons. */
+@media screen and (width >= 1100px) and (height >= 720px) {
+  main { height: calc(100dvh - 8px); grid-template-rows: auto minmax(0, 1fr); padding-bottom: 0.4rem }
+  .desk { display: flex; flex-direction: column; max-height: 100% }
+  .desk > :global(*) { flex: none }
+
+  .desk > :global(:is(.prologue, .workbench, .ending)) {
+    flex-shrink: 1;
+    grid-auto-rows: max-content;
+    overflow: auto;
+    scrollbar-width: thin;
+  }
+}
+
+/* In a low window, the desk and each view on it close up, so that they seldom have to scroll. */
+@media (width >= 1100px) and (height < 900px) {
+  .desk { gap: 0.3rem }
+}
+
 @media (width < 1100px) {
   main {
     grid-template: "title title" "calendar calendar" "map desk" "plates desk" 1fr / minmax(0, 1fr) minmax(0, 1fr);

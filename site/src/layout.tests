@@ -6,7 +6,7 @@ import ./rules/plays { old_knots }
 with test_tabs
 
 fn expect_whole_ledger(tab: BrowserTab) {
-  for (width, height) in [(1100, 640), (1366, 768), (1440, 900), (1280, 720)] {
+  for (width, height) in [(1100, 720), (1366, 768), (1440, 900), (1280, 720)] {
     tab.resize(width, height)
     top = tab.bounding_box(css("body")).y
     rows = tab.bounding_boxes(css(".ledger tbody tr, .total"))
@@ -44,5 +44,7 @@ test "on a laptop, the whole ledger shows beside every screen of the game" {
   expect_whole_ledger(tab)
   tab.click("Nebet's daybook")
   expect_whole_ledger(tab)
-  expect tab.bounding_box(css(".daybook")).y + 100.0 < tab.bounding_box(css(".ledger")).y
+  daybook = tab.bounding_box(css(".daybook"))
+  expect daybook.y + 100.0 < tab.bounding_box(css(".ledger")).y
+  expect not daybook.overlaps(tab.bounding_box("Nebet's daybook"))
 }

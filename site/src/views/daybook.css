@@ -6,3 +6,9 @@
 .daybook p { margin-bottom: 0.6rem }
 
 @keyframes ink { from { opacity: 0 } }
+
+@media (width >= 1100px) and (height < 900px) {
+  .remark { min-height: 4.6rem }
+  .remark p { font-size: 0.95rem; line-height: 1.2 }
+  .daybook { max-height: 16.5rem }
+}

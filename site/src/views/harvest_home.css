@@ -30,3 +30,12 @@ li {
 }
 
 @keyframes unroll { from { opacity: 0; translate: 0 1rem } }
+
+@media (width >= 1100px) and (height < 900px) {
+  .ending { gap: 0.3rem; padding-block: 0.4rem; line-height: 1.2 }
+  h2 { font-size: 1.4rem }
+  .tale { font-size: 0.95rem }
+  .reckoning { padding-block: 0.2rem }
+  ul { gap: 0.1rem; --portrait: 1.9rem }
+  li { line-height: 1.1 }
+}

@@ -28,6 +28,7 @@ pub view HarvestHome() {
     <button class="link" aria-expanded={@is_reading} on.click={@is_reading = not @is_reading}>
       "Nebet's daybook"
     </button>
-    if @is_reading { <Daybook/> }
+    // Taking the focus scrolls it into view.
+    if @is_reading { <div tabindex="-1" autofocus><Daybook/></div> }
   </article>
 }

@@ -26,3 +26,8 @@
   .gauge { display: none }
   .ledger :global(td), .ledger :global(th) { padding-inline: 0.25rem }
 }
+
+@media (width >= 1100px) and (height < 900px) {
+  .ledger, .ledger :global(table) { line-height: 1.2 }
+  .ledger :global(td), .ledger :global(th) { padding-block: 0.1rem }
+}

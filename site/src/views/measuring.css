@@ -15,3 +15,7 @@ b { margin-right: 0.5rem }
 small { font-size: 0.9rem }
 .progress { display: inline-block; color: var(--ink) }
 .witnesses { display: block; color: var(--faded) }
+
+@media (width >= 1100px) and (height < 900px) {
+  li { min-height: 2.5rem }
+}

@@ -8,3 +8,8 @@
   .workbench :global([role="tab"] svg) { display: none }
   .panel { padding-inline: 0.6rem }
 }
+
+@media (width >= 1100px) and (height < 900px) {
+  .workbench :global([role="tab"]) { min-height: 0; height: 2rem; padding-block: 0 }
+  .panel { min-height: 17.5rem; padding-block: 0.4rem; line-height: 1.2 }
+}
