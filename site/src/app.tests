@@ -1,5 +1,5 @@
 import test_tabs { css, open_tab, role }
-import ./playing { hear, pass_mornings, stake, start, start_flood }
+import ./playing { hear, ledger, pass_mornings, stake, start, start_flood }
 
 with test_tabs
 
@@ -28,6 +28,9 @@ test "the page and its ledger fit a phone, a tablet and a laptop" {
   tab = start()
   hear(tab, "Kawit")
   stake(tab, "thorn hedge", 9, 9)
+  pass_mornings(tab, 1)
+  stake(tab, "temple ditch", 30, 30)
+  expect ledger(tab, "Harvest")[1] == "≈130 / says 96"
   for width in [360, 820, 1100] {
     tab.resize(width, 800)
     expect not tab.overflows_horizontally(css("html"))

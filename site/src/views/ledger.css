@@ -25,6 +25,10 @@
 @media (width < 1100px) {
   .gauge { display: none }
   .ledger :global(td), .ledger :global(th) { padding-inline: 0.25rem }
+
+  /* A household's word goes below its harvest if there's no room beside it. */
+  .ledger :global(td:last-child) { white-space: normal }
+  .own-word { white-space: nowrap }
 }
 
 @media (width >= 1100px) and (height < 900px) {

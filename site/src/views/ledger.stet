@@ -97,7 +97,7 @@ view Cell(row: Account, field: Str) {
         "{row.sacks} / "
         match row.need {
           :unknown => "?"
-          :own_word(needed) => <i>"says {needed}"</i>
+          :own_word(needed) => <i class="own-word">"says {needed}"</i>
           :known(needed) => "{needed}"
         }
       </span>
