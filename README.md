@@ -44,8 +44,8 @@ tested.
 | The seed fixes the old boundaries before play | A new or a replayed game has its seed's old lines, memories, liar and signs, and no move changes them. A replay makes each move once, in order | Each of the 9,999 floods is what it has always been, and an old save still loads |
 | Nature never lies | Every find is exactly on its old line. A boundary's two signs are at least four tenths of its length apart | Where the map draws all eleven signs: on each morning of flood 1, and at the harvest of four other floods |
 | The mud gives its evidence slowly | Each sign shows once, from its own morning and not before, and stays. One shows on the first morning, and all by the ninth. Only sounding the river brings one forward, and that's the old bank's. A line counts as proved only if it was measured with both signs up | That such a measuring does prove it, that a plate keeps its numeral, and that the page holds back the old lines until they're proved |
-| The ledger keeps the mud's secrets | Each need is shown as above. Until the season is over, two floods that were played alike show the same needs and marks of falling short, unless they differ in a memory that's been heard, a line that's been proved or confessed, or an old bank that's been found | Which harvests are marked short |
-| People may lie | An honest memory of a boundary is 1 to 3 knots out, and the one lie is 5 or 6, always in the teller's favor. A household that's unheard can be heard whenever a task is left. The liar confesses when challenged, nobody else does, and Merit is never the liar | That one measured sign tells the lie from a fond memory |
+| The ledger keeps the mud's secrets | Each need is shown as above. Until the season is over, two floods with the same shore and the same play show the same needs and marks of falling short, unless they differ in what's been heard, proved, confessed or found of the old bank | The beds that a household expects, and which harvests are marked short |
+| People may lie | An honest memory of a boundary is 1 to 3 knots out, and the one lie is 5 or 6, always in the teller's favor. A household that's unheard can be heard whenever a task is left. The liar confesses when challenged, nobody else does, and Merit is never the liar | That one measured sign tells the lie from a fond memory, and that each memory on the map is edged in ink, with a name that no sign or other name covers |
 | The land adds up | Plots and unclaimed ground equal the land there is, which never changes. Stakes stay in order, with at least five knots for each plot. A new stake is accepted exactly when the season is on, a task is left and there's that room. Each knot that a stake is off its old line hands one bed to a neighbor | The formula for an area, and the forecast for ground that isn't staked |
 | Someone honest must get less | Wherever the stakes go, a household other than the liar's has less than it had. The lost strip was all Merit's | The reckoning that names the losers |
 | The ending follows from the stakes | A stake stays where it was last driven. Each ending comes exactly when the table below says. Fair shares are at least two beds each, and add up to the loss | How the rest of the loss is shared out, and which words go with which ending. Every ending is reached in every flood, but for "The Price of a Story" in 522 of them |

@@ -19,7 +19,12 @@ main {
 /* The ledger stays in view, and what's above it scrolls if it has to. In a lower window than this,
    that would hide the buttons. */
 @media screen and (width >= 1100px) and (height >= 720px) {
-  main { height: calc(100dvh - 8px); grid-template-rows: auto minmax(0, 1fr); padding-bottom: 0.4rem }
+  main {
+    height: calc(100dvh - 8px);
+    grid-template-rows: auto minmax(0, 1fr);
+    padding-bottom: 0.4rem;
+  }
+
   .desk { display: flex; flex-direction: column; max-height: 100% }
   .desk > :global(*) { flex: none }
 
