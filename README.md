@@ -20,6 +20,9 @@ There are twelve mornings, with four tasks in each.
 - **Measure** the signs on a boundary. One tests a memory, and two prove the old line.
 - **Stake** each boundary at both dikes. Drag the rope or use the sliders, which costs nothing.
 - **Wait**, and more signs come up while the soil dries. Click a plate to read it.
+- **Dig** along a proved line, once, for an object that shows who's in the wrong in its quarrel. Any
+  sown plot beside that line is sown again that morning, at no cost in trust.
+- **Rule** against one of two neighbors, once both are heard, and for good. You needn't have dug.
 
 The ledger shows a household's need as "?" until it's heard, and then as its own word, such as "says
 96". That's 2.4 sacks for each bed that it expects, before any that it agreed to give up. The true
@@ -32,6 +35,27 @@ the browser. **New flood** starts any of 9,999 villages by its number.
 
 A double click spends only one task or morning. All tabs play the same game, and if one is behind
 another, a press there only brings it up to date.
+
+## The quarrels
+
+Each boundary has one: the eaten hedge, Nakht's proposal, the unpaid shroud, the ditch opened at
+night, and the night the ferryman went out. Each has two stories, one with either neighbor in the
+wrong, and the flood's number picks between them, whoever the liar is. Each story has its own
+object, which becomes the next plate when it's dug up, so a flood has sixteen plates.
+
+| A ruling that's | Trust of the one ruled for | Of the one ruled against | Leaves the two |
+|-|-|-|-|
+| Right | +10 | -15 | At peace |
+| Wrong | +10 | -25 | Embittered |
+
+Those points count when you ask for beds, but an agreement that's been made stands.
+
+When the season is over, sacks can cross any unbroken run of boundaries that are at peace. From
+Merit up to Ipuy, each household that's below its true need, with a plot or without, takes what it
+lacks from those that it can reach. The nearest gives first, and of two equally near, the one toward
+the desert. A giver parts only with sacks above its own true need. Who's fed and who's marked short
+then go by the sacks after giving. Forecasts leave gifts out, and gifts never change which ending
+you get.
 
 ## The rules that it keeps
 
