@@ -4,12 +4,13 @@ import codec
 import sha256 { Sha256 }
 import ./game { replay }
 import ./land { Boundary, Line }
-import ./plays { waits }
+import ./plays { story_of, waits }
 import ./village { Seed, last_seed }
 
 fn knots(lines: [Line]) -> Text { lines.map(line => "{line.north}/{line.south}").join(" ") }
 
-// All that a seed decides. A sign is written as its morning, and its place along and across.
+// All that a seed decides, but for the quarrels. A sign is written as its morning, and its place
+// along and across.
 fn describe(seed: Seed) -> List<Text> {
   game = replay(seed, waits(11))
   village = game.village
@@ -56,4 +57,15 @@ test "every flood is what it has always been" {
   for seed in 1..=last_seed { hash.add("{seed}: {describe(seed).join(", ")}\n") }
   expect codec.hex(hash.digest())
     == "695af57e0192010d35b71b7c0ee78c33b5ba555ebcc1381d8a2bd930c8ab0e20"
+}
+
+test "every flood's quarrels are what they have always been" {
+  set_time_limit(120s)
+  var hash = Sha256()
+  for seed in 1..=last_seed {
+    hash.add("{seed}: {Boundary.all.map(boundary => story_of(seed, boundary).name).join(", ")}\n")
+  }
+
+  expect codec.hex(hash.digest())
+    == "a9f6076bf7af5cd235f521577f35bbd349a8c185ab1d3a3fb2339045028abf1d"
 }

@@ -1,6 +1,8 @@
 // A season in progress: twelve mornings, with four tasks in each.
+import random
 import ./finds { Find, Specimen, has_no_repeats, is_on_old_line, is_whole_season, season }
-import ./land { Boundary, Dike, Edge, Household, bank_edge }
+import ./land { Boundary, Dike, Edge, Household, Side, bank_edge }
+import ./quarrel { Standing, Story, standing_after }
 import ./survey { Survey }
 import ./trust { will_share }
 import ./village { Seed, Village }
@@ -17,6 +19,7 @@ pub type Task =
   | measure(Boundary)
   | sound_river
   | stake(boundary: Boundary, dike: Dike, knot: Int)
+  | rule(boundary: Boundary, against: Side)
 
 pub type Move = work(Task) | wait | seal
 
@@ -31,6 +34,7 @@ pub type Event =
   | measured(Boundary)
   | sounded_river
   | staked(boundary: Boundary, dike: Dike, knot: Int, was_moved: Bool)
+  | ruled(story: Story, against: Side)
 
 pub data Entry { morning: Morning, event: Event }
 
@@ -39,6 +43,7 @@ pub type Refusal =
   | too_hot
   | already_done
   | not_heard
+  | side_unheard
   | loss_unknown
   | nothing_to_measure
   | too_close(Edge)
@@ -68,6 +73,19 @@ pub type Game {
       else => true
     }
   }
+  // The daybook tells only true stories.
+  claim every entry in @daybook {
+    if entry.event is :ruled(story, _) { story == true_story(@seed, story.boundary) }
+  }
+
+// This is private, so the rest of the program can learn who's in the wrong only from the daybook.
+fn true_story(seed: Seed, boundary: Boundary) -> Story {
+  claim result.boundary == boundary
+
+  // Streams 0 and 1 grow the village and its signs, and each quarrel has one of its own.
+  var rng = random.stream(seed, 1 + boundary.edge)
+  Story.all[2 * Int(boundary) + rng.below(2)]
+}
 
 pub fn Game.new(seed: Seed) -> Game {
   claim result.seed == seed and result.village == Village(seed)
@@ -94,6 +112,13 @@ pub fn Game.refusal(self, move: Move) -> Refusal? {
     (result is none) == (not @is_over and @tasks_left > 0 and not @has_happened(:heard(who)))
   }
 
+  // A quarrel can be ruled on once, and against either neighbor alike, when both have been heard.
+  claim if move is :work(:rule(boundary, _)) {
+    are_heard = @has_happened(:heard(boundary.inland)) and @has_happened(:heard(boundary.riverward))
+    (result is none)
+      == (not @is_over and @tasks_left > 0 and are_heard and @standing(boundary) == :open)
+  }
+
   claim if move is :wait | :seal { (result is none) == not @is_over }
 
   if @is_over { return :season_over }
@@ -114,6 +139,8 @@ fn Game.objection(self, task: Task) -> Refusal? {
     :sound_river if @knows_of_loss() => :already_done
     :stake(boundary, dike, knot) if @survey.stake(boundary, dike) == knot => :already_done
     :stake(boundary, dike, knot) => :too_close(try @survey.obstacle(boundary, dike, knot))
+    :rule(boundary, _) if not boundary.neighbors().all(who => @has_heard(who)) => :side_unheard
+    :rule(boundary, _) if @standing(boundary) != :open => :already_done
     else => none
   }
 }
@@ -146,6 +173,20 @@ pub fn Game.play(edit self, move: Move) {
   // The liar confesses when challenged.
   claim if is_made and move == :work(:challenge(@village.liar())) {
     @has_happened(:confessed(@village.liar()))
+  }
+
+  // A right ruling makes peace, a wrong one embitters, and nothing else changes a quarrel.
+  claim every boundary: Boundary {
+    @standing(boundary)
+      == if is_made and move is :work(:rule(ruled, against)) and ruled == boundary {
+        if against == true_story(@seed, boundary).at_fault {
+          Standing.at_peace
+        } else {
+          Standing.embittered
+        }
+      } else {
+        old @standing(boundary)
+      }
   }
 
   // A sign that has shown stays, in the same place and with the same date.
@@ -191,6 +232,7 @@ fn Game.outcome(self, task: Task) -> Event {
     :sound_river => :sounded_river
     :stake(boundary, dike, knot) =>
       :staked(boundary, dike, knot, @survey.stake(boundary, dike) is not none)
+    :rule(boundary, against) => :ruled(true_story(@seed, boundary), against)
   }
 }
 
@@ -234,6 +276,8 @@ pub fn Game.has_agreed(self, household: Household) -> Bool { @has_happened(:agre
 pub fn Game.has_challenged(self, household: Household) -> Bool {
   @has_happened(:confessed(household)) or @has_happened(:insulted(household))
 }
+
+pub fn Game.standing(self, boundary: Boundary) -> Standing { standing_after(@daybook, boundary) }
 
 // The finds so far, in the order that they were made. Sounding the river brings one forward.
 pub fn Game.finds(self) -> List<Find> {

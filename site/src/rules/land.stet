@@ -32,6 +32,17 @@ pub table Boundary | title: Str     | edge: Edge | inland: Household | riverward
   channel          | "old channel"  | 5          | :kawit            | :merit
 }
 
+// One of a boundary's two neighbors.
+pub type Side = inland | riverward
+
+pub fn Side.other(self) -> Side {
+  if self == :inland { :riverward } else { :inland }
+}
+
+pub fn Boundary.neighbor(self, side: Side) -> Household {
+  if side == :inland { @inland } else { @riverward }
+}
+
 pub fn Boundary.neighbors(self) -> List<Household> { [@inland, @riverward] }
 
 pub fn Boundary.borders(self, household: Household) -> Bool {

@@ -4,8 +4,13 @@
 //   north       10     21     32     42     56       64     74
 //   south       9      20     29     43     54       62     70
 //   signs on    1, 4   3, 4   3, 6   5, 6   5, 8            8
-import ./game { Move }
-import ./land { Boundary }
+//   at fault    Ipuy   Nakht  Senet  Kawit  Merit
+//
+// In flood 101, the other neighbor is at fault in every quarrel.
+import ./game { Move, replay }
+import ./land { Boundary, Household }
+import ./quarrel { Story }
+import ./village { Seed }
 
 pub const old_knots = [(10, 9), (21, 20), (32, 29), (42, 43), (56, 54)]
 
@@ -23,4 +28,21 @@ pub fn line_a_day(knots: [(Int, Int)]) -> List<Move> {
   }
 
   moves
+}
+
+pub fn hearings(households: [Household]) -> List<Move> {
+  households.map(who => Move.work(:hear(who)))
+}
+
+// A quarrel's true story, found out as a player could: by ruling on it in another game.
+pub fn story_of(seed: Seed, boundary: Boundary) -> Story {
+  game = replay(seed, hearings(boundary.neighbors()) + [:work(:rule(boundary, :inland))])
+  some(:ruled(story, _)) = game.daybook.last()?.event else panic("the ruling was refused")
+  story
+}
+
+// A right or a wrong ruling in flood 1.
+pub fn ruling(boundary: Boundary, is_right: Bool = true) -> Move {
+  at_fault = story_of(1, boundary).at_fault
+  :work(:rule(boundary, if is_right { at_fault } else { at_fault.other() }))
 }

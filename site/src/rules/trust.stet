@@ -1,6 +1,6 @@
 // What each household expects, and what it thinks of the surveyor.
 import ./game { Game }
-import ./land { Dike, Edge, Household, Line, beds_between, farthest_bank }
+import ./land { Boundary, Dike, Edge, Household, Line, beds_between, farthest_bank }
 
 // A household with this much trust will give up land when it's asked to.
 pub const willing_trust = 60
@@ -12,6 +12,9 @@ pub table Cause | label: Str {
   exposure      | "You exposed their lie"
   vindication   | "You caught the lie against them"
   insult        | "You wrongly called them a liar"
+  support       | "You ruled for them"
+  rebuke        | "You made them own up"
+  injustice     | "You wrongly ruled against them"
   upheaval      | "You pulled up their stakes"
   plot          | "The size of their plot"
   neglect       | "You left them no plot"
@@ -28,14 +31,14 @@ pub fn trust(game: Game, household: Household) -> Int {
 
 pub fn reasons(game: Game, household: Household) -> List<Reason> {
   claim result.size <= Cause.all.size
-  claim every reason in result { -2 * game.daybook.size - 45 <= reason.points <= 45 }
+  claim every reason in result { -2 * game.daybook.size - 50 <= reason.points <= 45 }
 
   all = Cause.all.map(cause => Reason { cause, points: points(game, household, cause) })
   all.filter(reason => reason.points != 0)
 }
 
 fn points(game: Game, household: Household, cause: Cause) -> Int {
-  claim -2 * game.daybook.size - 45 <= result <= 45
+  claim -2 * game.daybook.size - 50 <= result <= 45
 
   lie = game.village.lie
   match cause {
@@ -45,6 +48,9 @@ fn points(game: Game, household: Household, cause: Cause) -> Int {
     :exposure if game.has_happened(:confessed(household)) => -10
     :vindication if household == lie.riverward and game.has_happened(:confessed(lie.inland)) => 10
     :insult if game.has_happened(:insulted(household)) => -25
+    :support => 10 * rulings(game, household, cause)
+    :rebuke => -15 * rulings(game, household, cause)
+    :injustice => -25 * rulings(game, household, cause)
     :upheaval => -2 * stakes_moved(game, household)
     :plot if game.survey.has_plot(household) => {
       surplus = game.survey.beds(household) - expected_beds(game, household)
@@ -53,6 +59,22 @@ fn points(game: Game, household: Household, cause: Cause) -> Int {
     :neglect if game.is_over and not game.survey.has_plot(household) => -45
     else => 0
   }
+}
+
+// How many of a household's quarrels have given it this cause.
+fn rulings(game: Game, household: Household, cause: Cause) -> Int {
+  household.boundaries().count(boundary => ruling_as_felt(game, boundary, household) == cause)
+}
+
+fn ruling_as_felt(game: Game, boundary: Boundary, neighbor: Household) -> Cause? {
+  for entry in game.daybook {
+    if entry.event is :ruled(story, against) and story.boundary == boundary {
+      if boundary.neighbor(against) != neighbor { return :support }
+      return if against == story.at_fault { :rebuke } else { :injustice }
+    }
+  }
+
+  none
 }
 
 fn stakes_moved(game: Game, household: Household) -> Int {

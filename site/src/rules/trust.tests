@@ -1,5 +1,5 @@
 import ./game { Move, replay }
-import ./plays { stakes, waits }
+import ./plays { hearings, ruling, stakes, waits }
 
 test "proving a line brings both neighbors' hopes down to it" {
   var game = replay(1, waits(3))
@@ -56,4 +56,29 @@ test "each of a household's two lines earns trust when it's proved" {
 test "a plot's size can cost at most 40 points of trust, and earn at most 25" {
   trusts = [5, 6, 7, 12, 13, 20].map(knot => trust(replay(1, stakes(:hedge, knot, knot)), :ipuy))
   expect trusts == [5, 5, 15, 65, 70, 70]
+}
+
+// Ipuy is in the wrong about the hedge, and Nakht about the path.
+test "a household's two rulings both count" {
+  (hedge, path, expected) = each(
+    (true, true, [40, 50, 65]),
+    (true, false, [40, 75, 30]),
+    (false, true, [65, 15, 65]),
+    (false, false, [65, 40, 30]),
+  )
+
+  rulings = [ruling(:hedge, is_right: hedge), :wait, ruling(:path, is_right: path)]
+  game = replay(1, hearings([:ipuy, :nakht, :senet]) + rulings)
+  expect Household.all.map(household => trust(game, household)) == expected[..] + [45, 45, 45]
+}
+
+test "a ruling counts when someone is asked for beds, but an agreement stands" {
+  ask = Move.work(:ask_to_share(:nakht))
+  opening = hearings([:ipuy, :nakht]) + [:work(:sound_river)] + waits(3)
+  (proof, slight) = (Move.work(:measure(:hedge)), ruling(:hedge, is_right: false))
+  expect not replay(1, opening + [ask]).has_agreed(:nakht)
+  expect replay(1, opening + [ruling(:hedge), ask]).has_agreed(:nakht)
+  expect not replay(1, opening + [proof, slight, ask]).has_agreed(:nakht)
+  game = replay(1, opening + [proof, ask, slight])
+  expect game.has_agreed(:nakht) and trust(game, :nakht) == 35
 }

@@ -1,8 +1,10 @@
 // Nebet's daybook. She painted birds on tomb walls for thirty years, and prefers them moving.
 import ../rules/finds { Find }
 import ../rules/game { Entry, Event, Game, Morning, last_morning }
-import ../rules/land { Boundary, Household, bank_edge }
+import ../rules/land { Boundary, Household, Side, bank_edge }
+import ../rules/quarrel { Story }
 import ./families { family }
+import ./quarrels { gossip, telling }
 import ./specimens { label }
 
 const dawns: [Text; last_morning] = [
@@ -30,14 +32,28 @@ const dawns: [Text; last_morning] = [
 // Something that a household said to the surveyor.
 pub data Speech { speaker: Household, words: Text }
 
-pub fn speech(event: Event) -> Speech? {
+pub fn speeches(event: Event) -> List<Speech> {
   match event {
-    :heard(speaker) => Speech { speaker, words: family(speaker).testimony }
-    :confessed(speaker) => Speech { speaker, words: family(speaker).confession }
-    :insulted(speaker) => Speech { speaker, words: family(speaker).outrage }
-    :agreed(speaker) => Speech { speaker, words: family(speaker).consent }
-    :declined(speaker) => Speech { speaker, words: family(speaker).refusal }
-    else => none
+    :heard(speaker) => [Speech { speaker, words: family(speaker).testimony }]
+    :confessed(speaker) => [Speech { speaker, words: family(speaker).confession }]
+    :insulted(speaker) => [Speech { speaker, words: family(speaker).outrage }]
+    :agreed(speaker) => [Speech { speaker, words: family(speaker).consent }]
+    :declined(speaker) => [Speech { speaker, words: family(speaker).refusal }]
+    :ruled(story, against) => answers_to_ruling(story, against)
+    else => []
+  }
+}
+
+fn answers_to_ruling(story: Story, against: Side) -> List<Speech> {
+  told = telling(story)
+  (loser, winner) = (story.boundary.neighbor(against), story.boundary.neighbor(against.other()))
+  if against == story.at_fault {
+    [Speech { speaker: loser, words: told.apology }, Speech { speaker: winner, words: told.pardon }]
+  } else {
+    [
+      Speech { speaker: loser, words: told.protest },
+      Speech { speaker: winner, words: told.triumph },
+    ]
   }
 }
 
@@ -60,6 +76,7 @@ pub fn remark(game: Game, entry: Entry) -> Text {
       + " see that it was upright."
     :staked(boundary, dike, knot, true) => "You moved the {boundary.title}'s {dike.name} stake to"
       + " knot {knot}. Whatever was sown beside it must be sown again. The sparrows live in hope."
+    :ruled(story, against) => ruling(story, against)
   }
 }
 
@@ -92,6 +109,18 @@ fn measuring(game: Game, boundary: Boundary, morning: Morning) -> Text {
   "Two signs, and the rope drawn tight over both. The {boundary.title} ran from knot {line.north}"
     + " to knot {line.south}. {boundary.inland.title} and {boundary.riverward.title} saw it done,"
     + " and will go by it, whatever they prefer to remember."
+}
+
+fn ruling(story: Story, against: Side) -> Text {
+  loser = story.boundary.neighbor(against).title
+  winner = story.boundary.neighbor(against.other()).title
+  upshot: Text = if against == story.at_fault {
+    "{loser} owned up, and is at peace with {winner}. I wish that I knew how to draw it."
+  } else {
+    "You were wrong, and {loser} and {winner} are embittered. I took an interest in the horizon."
+  }
+
+  "You ruled against {loser} over {gossip(story.boundary).name}. {upshot}"
 }
 
 pub fn beds(count: Int) -> Text { count.with_noun("bed", "beds") }

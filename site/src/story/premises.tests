@@ -9,7 +9,7 @@ import ../rules/land { Boundary, Dike, Household }
 import ../rules/plays { stakes, waits }
 import ./epilogue { farewell, fate, tale }
 import ./families { family }
-import ./narration { remark, speech }
+import ./narration { remark, speeches }
 import ./specimens { field_note }
 
 const topics = [
@@ -91,7 +91,7 @@ fn any_moves(edit rng: Rng, game: Game) -> List<Move> {
 }
 
 fn written(game: Game, entry: Entry) -> Text {
-  "{speech(entry.event)?.words else ""} {remark(game, entry)}"
+  "{speeches(entry.event).map(said => said.words).join(" ")} {remark(game, entry)}"
 }
 
 // The daybook's newest entry or else the ending, and whatever can be read at any time.

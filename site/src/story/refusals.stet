@@ -8,6 +8,7 @@ pub fn explain(refusal: Refusal) -> Text {
     :too_hot => "It's too hot for more work today."
     :already_done => "That's done already."
     :not_heard => "Hear them first."
+    :side_unheard => "Hear both neighbors first."
     :loss_unknown => "You know of no loss to share."
     :nothing_to_measure => "No new sign has come up here."
     :too_close(edge) => "Too close to the {landmark(edge)}. Each plot needs {narrowest_plot} knots."

@@ -1,7 +1,7 @@
 // Nebet's latest remark, and the whole of her daybook.
 import ../art/people { Portrait, nebet }
 import ../season
-import ../story/narration { remark, speech }
+import ../story/narration { remark, speeches }
 
 pub view LatestRemark() {
   live game = season.now
@@ -22,7 +22,7 @@ pub view Daybook() {
   <div class="daybook" tabindex="0" follow={@game.daybook.size}>
     for index, entry in @game.daybook key index {
       if entry.event == :dawned { <h3>"Morning {entry.morning}"</h3> }
-      if speech(entry.event) is some(said) {
+      for said in speeches(entry.event) key said.speaker {
         <p><b>"{said.speaker.title}: "</b>"“{said.words}”"</p>
       }
       <p><i>{remark(@game, entry)}</i></p>

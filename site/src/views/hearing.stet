@@ -6,7 +6,7 @@ import ../rules/land { Household }
 import ../rules/trust { reasons, trust, willing_trust }
 import ../season
 import ../story/families { family }
-import ../story/narration { beds, speech }
+import ../story/narration { beds, speeches }
 import ./task_button { TaskButton }
 
 pub view Hearing() {
@@ -30,7 +30,7 @@ pub view Hearing() {
 
 view Visit(household: Household) {
   live game = season.now
-  live speeches = @game.daybook.filter_map(entry => speech(entry.event))
+  live talk = @game.daybook.flat_map(entry => speeches(entry.event))
 
   <article class="visit">
     <header>
@@ -38,7 +38,7 @@ view Visit(household: Household) {
       <TrustCard household={household}/>
     </header>
     <p class="muted">{family(household).about}</p>
-    if @speeches.last_where(said => said.speaker == household) is some(said) {
+    if @talk.last_where(said => said.speaker == household) is some(said) {
       <blockquote role="status" style.border-color={look(household).color}>
         "“{said.words}”"
       </blockquote>
