@@ -34,7 +34,7 @@ test "on a laptop, the whole ledger shows beside every screen of the game" {
 
   // The desk is at its fullest on morning 8, with the news of the river and the offer to seal.
   pass_mornings(tab, 2)
-  for work in ["Hear", "Measure", "Stake", "Daybook"] {
+  for work in ["Hear", "Measure", "Stake", "Quarrels", "Daybook"] {
     tab.click(role(:tab, work))
     expect_whole_ledger(tab)
   }

@@ -48,6 +48,16 @@ pub fn stake(tab: BrowserTab, boundary: Str, north: Int, south: Int) {
   }
 }
 
+pub fn take_up_quarrel(tab: BrowserTab, boundary: Str) {
+  tab.click(role(:tab, "Quarrels"))
+  tab.click("The {boundary}'s quarrel")
+}
+
+pub fn rule(tab: BrowserTab, boundary: Str, against: Str) {
+  take_up_quarrel(tab, boundary)
+  tab.click("Rule against {against}")
+}
+
 // The label of every button that can be pressed. The screen writes one as "[Label: its text, on]".
 pub fn buttons(tab: BrowserTab) -> List<Text> {
   var labels = List<Text>()

@@ -36,9 +36,10 @@ fn resume(tab: BrowserTab, save: Str, work: Str) {
 // This goes from the last button to the first, since a button may replace those that follow it.
 test "a double click on any button saves just what a single click does" {
   set_time_limit(300s)
-  (work, mornings) = each(("Hear", 7), ("Measure", 3), ("Stake", 10))
+  (work, mornings) = each(("Hear", 7), ("Measure", 3), ("Stake", 10), ("Quarrels", 0))
   tab = start()
   hear(tab, "Ipuy")
+  if work == "Quarrels" { hear(tab, "Nakht") }
   pass_mornings(tab, mornings)
   before = save_of(tab)
   resume(tab, before, work)

@@ -12,6 +12,7 @@ pub view NewFlood(on.close) {
   fn begin() {
     if not season.begin(season.now, @seed else return) { return }
     desk.visit(:ipuy)
+    desk.take_up_quarrel(:hedge)
     rope.carry_to(:hedge)
     on.close()
   }
@@ -20,8 +21,9 @@ pub view NewFlood(on.close) {
     <form on.submit={begin()}>
       <h2>"Another flood"</h2>
       <p>
-        "A flood's number fixes the old lines, the signs and the liar, so a friend who picks it gets"
-        " the same village. This will wash away your work on flood no. {season.seed}."
+        "A flood's number fixes the old lines, the signs, the liar and who's in the wrong, so a"
+        " friend who picks it gets the same village. This will wash away your work on flood"
+        " no. {season.seed}."
       </p>
       <label>"Flood number" <input inputmode="numeric" value={edit @number}/></label>
       if @seed is none {

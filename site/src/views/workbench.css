@@ -4,8 +4,12 @@
 .workbench :global([aria-selected="true"]) { color: var(--ochre); font-weight: 700 }
 .panel { display: block; min-height: 20.8rem; margin: 0; padding: 0.6rem 0.9rem 0.7rem }
 
-@media (width < 430px) {
+/* A narrow desk has room for the tabs' names alone. */
+@media (width < 520px), (800px <= width < 1100px) {
   .workbench :global([role="tab"] svg) { display: none }
+}
+
+@media (width < 430px) {
   .panel { padding-inline: 0.6rem }
 }
 

@@ -5,6 +5,7 @@ import ../desk { Tab }
 import ./daybook { Daybook }
 import ./hearing { Hearing }
 import ./measuring { Measuring }
+import ./settling { Settling }
 import ./staking { Staking }
 
 pub view Workbench() {
@@ -23,6 +24,7 @@ pub view Workbench() {
         :hear => <Hearing/>
         :measure => <Measuring/>
         :stake => <Staking/>
+        :quarrels => <Settling/>
         :daybook => <Daybook/>
       }
     </tabs.Panel>
@@ -34,6 +36,7 @@ view TabIcon(tab: Tab) {
     :hear => <Icon name={icons.ear}/>
     :measure => <Icon name={icons.ruler}/>
     :stake => <Icon name={icons.gavel}/>
+    :quarrels => <Icon name={icons.scale}/>
     :daybook => <Icon name={icons.scroll_text}/>
   }
 }

@@ -1,0 +1,78 @@
+// The five quarrels: what each is about, how it stands, and what can be done about it.
+import ../art/people { look }
+import ../desk
+import ../rules/land { Boundary, Side }
+import ../season
+import ../story/narration { speeches }
+import ../story/quarrels { gossip }
+import ./task_button { TaskButton }
+
+pub view Settling() {
+  <div class="quarrels" role="group" aria-label="Old quarrels">
+    for boundary in Boundary.all { <QuarrelButton boundary={boundary}/> }
+  </div>
+  <Quarrel boundary={desk.quarrel} key={desk.quarrel}/>
+}
+
+view QuarrelButton(boundary: Boundary) {
+  live standing = season.now.standing(boundary)
+
+  <button
+    class="plain"
+    aria-label="The {boundary.title}'s quarrel"
+    aria-pressed={boundary == desk.quarrel}
+    on.click={desk.take_up_quarrel(boundary)}
+  >
+    {boundary.title}
+    <small data-standing={@standing}>{@standing.title}</small>
+  </button>
+}
+
+view Quarrel(boundary: Boundary) {
+  live standing = season.now.standing(boundary)
+
+  <article class="quarrel" tabindex="-1">
+    <header>
+      <h3>{gossip(boundary).name}</h3>
+      <span data-standing={@standing}>{@standing.title}</span>
+    </header>
+    <p class="muted">{gossip(boundary).about}</p>
+    if @standing == :open { <Rulings boundary={boundary}/> } else { <Answers boundary={boundary}/> }
+  </article>
+}
+
+view Rulings(boundary: Boundary) {
+  live unheard = boundary.neighbors().filter(who => not season.now.has_heard(who))
+
+  <div class="rulings">
+    for side in Side.all {
+      <TaskButton job={:rule(boundary, side)} is_risky={true}>
+        "Rule against {boundary.neighbor(side).title}"
+      </TaskButton>
+    }
+    <small>
+      if @unheard.is_empty() {
+        "A ruling is for good. A right one makes peace, and a wrong one embitters."
+      } else {
+        "Hear {@unheard.map(who => who.title).join(" and ")} before you rule."
+      }
+    </small>
+  </div>
+}
+
+// What the two said when they were given the ruling.
+view Answers(boundary: Boundary) {
+  live ruling = season.now.daybook.first_where(
+    entry => entry.event is :ruled(story, _) and story.boundary == boundary
+  )
+
+  entry = @ruling else return
+
+  <div class="answers" role="status">
+    for said in speeches(entry.event) key said.speaker {
+      <blockquote style.border-color={look(said.speaker).color}>
+        <b>"{said.speaker.title}: "</b>"“{said.words}”"
+      </blockquote>
+    }
+  </div>
+}

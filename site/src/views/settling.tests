@@ -1,0 +1,38 @@
+import test_tabs { css, role }
+import ../playing { hear, ledger, rule, start, take_up_quarrel }
+
+with test_tabs
+
+// In flood 1, Nakht is in the wrong about his proposal.
+test "a right ruling makes peace and a wrong one embitters, once both have been heard" {
+  set_time_limit(120s)
+  (against, trusts, standing, reason, words) = each(
+    ("Nakht", "65 40", "at peace", "You made them own up -15", "That was writing?"),
+    ("Senet", "30 65", "embittered", "You wrongly ruled against them -25", "not get another"),
+  )
+
+  tab = start()
+  hear(tab, "Nakht")
+  take_up_quarrel(tab, "cattle path")
+  expect tab.texts(css(".quarrel header > *")) == ["Nakht's proposal", "open"]
+  expect tab.is_disabled("Rule against Nakht") and tab.is_disabled("Rule against Senet")
+  expect tab.is_visible("Hear Senet before you rule.")
+  hear(tab, "Senet")
+  expect ledger(tab, "Trust")[3..5] == ["55", "55"]
+
+  rule(tab, "cattle path", against)
+  expect ledger(tab, "Trust")[3..5].join(" ") == trusts and tab.is_visible("1 task left")
+  expect tab.texts(css(".quarrels small")) == ["open", standing, "open", "open", "open"]
+  expect tab.count(css(".rulings button")) == 0
+  answers = tab.texts(css(".answers blockquote"))
+  expect answers.size == 2 and answers[0].starts_with(against) and answers[0].contains(words)
+
+  tab.reload()
+  tab.click(role(:tab, "Daybook"))
+  expect answers.all(answer => tab.texts(css(".daybook p")).has(answer))
+  expect tab.has_text(css(".daybook"), "You ruled against {against} over Nakht's proposal.")
+  tab.click(role(:tab, "Hear"))
+  tab.click("Visit {against}")
+  tab.click(css(".visit header button"))
+  expect tab.texts(css(".reasons li"))[2..] == [reason]
+}
