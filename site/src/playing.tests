@@ -53,6 +53,11 @@ pub fn take_up_quarrel(tab: BrowserTab, boundary: Str) {
   tab.click("The {boundary}'s quarrel")
 }
 
+pub fn dig(tab: BrowserTab, boundary: Str) {
+  take_up_quarrel(tab, boundary)
+  tab.click("Dig along the {boundary}")
+}
+
 pub fn rule(tab: BrowserTab, boundary: Str, against: Str) {
   take_up_quarrel(tab, boundary)
   tab.click("Rule against {against}")

@@ -19,6 +19,7 @@ pub type Task =
   | measure(Boundary)
   | sound_river
   | stake(boundary: Boundary, dike: Dike, knot: Int)
+  | dig(Boundary)
   | rule(boundary: Boundary, against: Side)
 
 pub type Move = work(Task) | wait | seal
@@ -34,6 +35,7 @@ pub type Event =
   | measured(Boundary)
   | sounded_river
   | staked(boundary: Boundary, dike: Dike, knot: Int, was_moved: Bool)
+  | dug(Story)
   | ruled(story: Story, against: Side)
 
 pub data Entry { morning: Morning, event: Event }
@@ -46,6 +48,7 @@ pub type Refusal =
   | side_unheard
   | loss_unknown
   | nothing_to_measure
+  | not_proved
   | too_close(Edge)
 
 pub type Game {
@@ -75,7 +78,7 @@ pub type Game {
   }
   // The daybook tells only true stories.
   claim every entry in @daybook {
-    if entry.event is :ruled(story, _) { story == true_story(@seed, story.boundary) }
+    if entry.event is :dug(story) | :ruled(story, _) { story == true_story(@seed, story.boundary) }
   }
 
 // This is private, so the rest of the program can learn who's in the wrong only from the daybook.
@@ -112,6 +115,11 @@ pub fn Game.refusal(self, move: Move) -> Refusal? {
     (result is none) == (not @is_over and @tasks_left > 0 and not @has_happened(:heard(who)))
   }
 
+  // A line can be dug once, when it's been proved.
+  claim if move is :work(:dig(boundary)) {
+    (result is none) == (not @is_over and @tasks_left > 0 and @is_proved(boundary) and not @has_dug(boundary))
+  }
+
   // A quarrel can be ruled on once, and against either neighbor alike, when both have been heard.
   claim if move is :work(:rule(boundary, _)) {
     are_heard = @has_happened(:heard(boundary.inland)) and @has_happened(:heard(boundary.riverward))
@@ -139,6 +147,8 @@ fn Game.objection(self, task: Task) -> Refusal? {
     :sound_river if @knows_of_loss() => :already_done
     :stake(boundary, dike, knot) if @survey.stake(boundary, dike) == knot => :already_done
     :stake(boundary, dike, knot) => :too_close(try @survey.obstacle(boundary, dike, knot))
+    :dig(boundary) if not @is_proved(boundary) => :not_proved
+    :dig(boundary) if @has_dug(boundary) => :already_done
     :rule(boundary, _) if not boundary.neighbors().all(who => @has_heard(who)) => :side_unheard
     :rule(boundary, _) if @standing(boundary) != :open => :already_done
     else => none
@@ -173,6 +183,11 @@ pub fn Game.play(edit self, move: Move) {
   // The liar confesses when challenged.
   claim if is_made and move == :work(:challenge(@village.liar())) {
     @has_happened(:confessed(@village.liar()))
+  }
+
+  // A dig turns up its own boundary's object, and nothing else turns up any.
+  claim every boundary: Boundary {
+    @has_dug(boundary) == (old @has_dug(boundary) or (is_made and move == :work(:dig(boundary))))
   }
 
   // A right ruling makes peace, a wrong one embitters, and nothing else changes a quarrel.
@@ -232,6 +247,7 @@ fn Game.outcome(self, task: Task) -> Event {
     :sound_river => :sounded_river
     :stake(boundary, dike, knot) =>
       :staked(boundary, dike, knot, @survey.stake(boundary, dike) is not none)
+    :dig(boundary) => :dug(true_story(@seed, boundary))
     :rule(boundary, against) => :ruled(true_story(@seed, boundary), against)
   }
 }
@@ -275,6 +291,10 @@ pub fn Game.has_agreed(self, household: Household) -> Bool { @has_happened(:agre
 
 pub fn Game.has_challenged(self, household: Household) -> Bool {
   @has_happened(:confessed(household)) or @has_happened(:insulted(household))
+}
+
+pub fn Game.has_dug(self, boundary: Boundary) -> Bool {
+  @daybook.any(entry => entry.event is :dug(story) and story.boundary == boundary)
 }
 
 pub fn Game.standing(self, boundary: Boundary) -> Standing { standing_after(@daybook, boundary) }

@@ -17,11 +17,14 @@ pub proof fn waiting_always_costs(household: Household, earlier: Morning, later:
   claim if earlier < later { moisture(household, earlier) > moisture(household, later) }
 }
 
-// A plot is sown when its last stake goes in, and has to be sown again if one of them is moved.
+// A plot is sown when its last stake goes in, and has to be sown again if one of them is moved,
+// or if one of its boundaries is dug.
 pub fn sown_on(game: Game, household: Household) -> Morning? {
   if not game.survey.has_plot(household) { return none }
-  latest = game.daybook.last_where(entry => {
-    entry.event is :staked(boundary, _, _, _) and boundary.borders(household)
+  latest = game.daybook.last_where(entry => match entry.event {
+    :staked(boundary, _, _, _) => boundary.borders(household)
+    :dug(story) => story.boundary.borders(household)
+    else => false
   })
 
   latest?.morning

@@ -1,5 +1,5 @@
-import ./game { replay }
-import ./plays { stakes, waits }
+import ./game { Move, replay }
+import ./plays { line_a_day, old_knots, stakes, waits }
 
 test "high ground dries first" {
   expect Household.all.map(household => moisture(household, 1)) == [100, 100, 100, 100, 100, 100]
@@ -23,4 +23,16 @@ test "a stake on someone else's boundary doesn't disturb a plot" {
 
 test "an unstaked household has a forecast, which comes to nothing in the end" {
   expect [0, 6, 12].map(mornings => sacks(replay(1, waits(mornings)), :ipuy)) == [80, 65, 0]
+}
+
+test "a dig has both its neighbors sow again, and nobody else" {
+  dig = [Move.work(:measure(:flax)), Move.work(:dig(:flax))]
+  game = replay(1, line_a_day(old_knots) + waits(2) + dig + waits(2))
+  expect Household.all.map(who => sown_on(game, who)) == [1, 2, 8, 8, 5, 5]
+}
+
+test "a dig costs nothing to a plot that's closed later" {
+  dig = [Move.work(:measure(:hedge)), Move.work(:dig(:hedge))]
+  expect sown_on(replay(1, waits(3) + dig), :ipuy) is none
+  expect sown_on(replay(1, waits(3) + dig + waits(1) + stakes(:hedge, 10, 9)), :ipuy) == 5
 }

@@ -10,7 +10,12 @@ type Slip = Int where -4 <= it <= 4
 type Days = Int where 1 <= it <= 3
 
 // A stake at a random knot is nearly always refused, so most of these go near their old lines.
-type Step = line(Boundary, Slip, Slip) | measure(Boundary) | rest(Days) | other(Move)
+type Step =
+  | line(Boundary, Slip, Slip)
+  | measure(Boundary)
+  | dig(Boundary)
+  | rest(Days)
+  | other(Move)
 
 fn moves_for(game: Game, step: Step) -> List<Move> {
   match step {
@@ -19,6 +24,7 @@ fn moves_for(game: Game, step: Step) -> List<Move> {
       stakes(boundary, truth.north + north, truth.south + south)
     }
     :measure(boundary) => [:work(:measure(boundary))]
+    :dig(boundary) => [:work(:measure(boundary)), :work(:dig(boundary))]
     :rest(days) => waits(days)
     :other(move) => [move]
   }
@@ -36,6 +42,8 @@ fn Model.record(edit self, game: Game, move: Move) {
     for field in [boundary.edge - 1, boundary.edge] {
       @last_dug[Household.all[field]] = game.morning
     }
+  } else if move is :work(:dig(boundary)) {
+    for who in [boundary.inland, boundary.riverward] { @last_dug[who] = game.morning }
   } else if move is :work(:measure(boundary)) {
     for find in season(game.seed, game.village) {
       if find.specimen.edge == boundary.edge and find.morning <= game.morning {

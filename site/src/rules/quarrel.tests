@@ -1,7 +1,7 @@
 import ./game { Move, replay }
 import ./land { Household }
-import ./plays { hearings, ruling, story_of }
-import ./village { Village, last_seed }
+import ./plays { hearings, ruling, story_of, waits }
+import ./village { Seed, Village, last_seed }
 
 test "each quarrel has one story for each neighbor" {
   for boundary in Boundary.all {
@@ -44,4 +44,21 @@ test "a ruling needs both neighbors heard, and a second is refused and costs not
   expect game.tasks_left == 1 and game.standing(:hedge) == :open
   second = Move.work(:rule(:path, each(Side.all)))
   expect game.refusal(second) == :already_done and replay(1, moves + [second]) == game
+}
+
+test "one sign isn't enough to dig by, and a second dig is refused and costs nothing" {
+  (measure, dig) = (Move.work(:measure(:hedge)), Move.work(:dig(:hedge)))
+  expect replay(1, [measure]).refusal(dig) == :not_proved
+  moves = [measure] + waits(3) + [measure, dig]
+  expect replay(1, moves).refusal(dig) == :already_done
+  expect replay(1, moves + [dig]) == replay(1, moves)
+}
+
+test "ruling as the object says makes peace" (seed: Seed, boundary: Boundary) {
+  digging = [Move.work(:measure(boundary)), Move.work(:dig(boundary))]
+  var game = replay(seed, hearings(boundary.neighbors()) + waits(8) + digging)
+  some(:dug(story)) = copy game.daybook.last()?.event else panic("the dig was refused")
+  expect story.boundary == boundary and game.standing(boundary) == :open
+  game.play(:work(:rule(boundary, story.at_fault)))
+  expect game.standing(boundary) == :at_peace
 }

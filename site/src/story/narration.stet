@@ -5,6 +5,7 @@ import ../rules/land { Boundary, Household, Side, bank_edge }
 import ../rules/quarrel { Story }
 import ./families { family }
 import ./quarrels { gossip, telling }
+import ./relics
 import ./specimens { label }
 
 const dawns: [Text; last_morning] = [
@@ -76,6 +77,8 @@ pub fn remark(game: Game, entry: Entry) -> Text {
       + " see that it was upright."
     :staked(boundary, dike, knot, true) => "You moved the {boundary.title}'s {dike.name} stake to"
       + " knot {knot}. Whatever was sown beside it must be sown again. The sparrows live in hope."
+    :dug(story) => "You dug along the {story.boundary.title}. Whatever was sown beside it must be"
+      + " sown again. I have drawn what came up: {relics.label(story).name}."
     :ruled(story, against) => ruling(story, against)
   }
 }

@@ -11,6 +11,7 @@ pub fn explain(refusal: Refusal) -> Text {
     :side_unheard => "Hear both neighbors first."
     :loss_unknown => "You know of no loss to share."
     :nothing_to_measure => "No new sign has come up here."
+    :not_proved => "Prove the old line first."
     :too_close(edge) => "Too close to the {landmark(edge)}. Each plot needs {narrowest_plot} knots."
   }
 }

@@ -31,3 +31,7 @@ blockquote { margin: 0; padding-left: 0.7rem; border-left: 4px solid; color: var
 .rulings { display: grid; grid-template-columns: 1fr 1fr; gap: 0.3rem 0.6rem; margin-top: 0.2rem }
 .rulings :global(button) { padding-inline: 0.2rem }
 .rulings small { grid-column: 1 / -1; font-size: 0.9rem; font-style: italic }
+
+.digging { display: flex; align-items: center; gap: 0.7rem; font-size: 0.93rem }
+.digging > :global(button) { flex: none; width: 4.5rem }
+.digging strong { color: var(--ochre) }

@@ -1,6 +1,8 @@
 // The five quarrels: what each is about, how it stands, and what can be done about it.
 import ../art/people { look }
 import ../desk
+import ../rules/game { Game }
+import ../rules/harvest { moisture, seedbed }
 import ../rules/land { Boundary, Side }
 import ../season
 import ../story/narration { speeches }
@@ -37,8 +39,48 @@ view Quarrel(boundary: Boundary) {
       <span data-standing={@standing}>{@standing.title}</span>
     </header>
     <p class="muted">{gossip(boundary).about}</p>
+    <Digging boundary={boundary}/>
     if @standing == :open { <Rulings boundary={boundary}/> } else { <Answers boundary={boundary}/> }
   </article>
+}
+
+view Digging(boundary: Boundary) {
+  live game = season.now
+
+  <div class="digging">
+    if @game.has_dug(boundary) {
+      <p>"You have dug here."</p>
+    } else {
+      <TaskButton
+        job={:dig(boundary)}
+        aria-label="Dig along the {boundary.title}"
+        aria-describedby="dig-advice"
+      >
+        "Dig"
+      </TaskButton>
+      <p id="dig-advice">
+        if not @game.is_proved(boundary) {
+          "Prove the {boundary.title}, and you'll know where to dig."
+        } else if resowing(@game, boundary) is some(warning) {
+          <strong>{warning}</strong>
+        } else {
+          "Nothing is sown beside this line, so a dig spoils nothing."
+        }
+      </p>
+    }
+  </div>
+}
+
+fn resowing(game: Game, boundary: Boundary) -> Text? {
+  sown = boundary.neighbors().filter(who => game.survey.has_plot(who))
+  if sown.is_empty() { return none }
+  plots = sown.map(who => {
+    (then, today) = (seedbed(game, who), moisture(who, game.morning))
+    change: Text = if today == then { "still {today}%" } else { "from {then}% to {today}%" }
+    "{who.title}'s plot ({change} damp)"
+  })
+
+  "Digging means sowing again on {plots.join(" and ")}."
 }
 
 view Rulings(boundary: Boundary) {

@@ -1,5 +1,5 @@
 import test_tabs { css, role }
-import ../playing { hear, ledger, rule, start, take_up_quarrel }
+import ../playing { dig, hear, ledger, measure, pass_mornings, rule, stake, start, take_up_quarrel }
 
 with test_tabs
 
@@ -35,4 +35,43 @@ test "a right ruling makes peace and a wrong one embitters, once both have been 
   tab.click("Visit {against}")
   tab.click(css(".visit header button"))
   expect tab.texts(css(".reasons li"))[2..] == [reason]
+}
+
+test "a dig needs a proved line, and the page warns that it means sowing again" {
+  set_time_limit(120s)
+  tab = start()
+  stake(tab, "thorn hedge", 10, 9)
+  measure(tab, "thorn hedge")
+  take_up_quarrel(tab, "thorn hedge")
+  expect tab.is_disabled("Dig along the thorn hedge")
+  pass_mornings(tab, 3)
+  measure(tab, "thorn hedge")
+  take_up_quarrel(tab, "thorn hedge")
+  headings = ["Damp", "Harvest", "Trust"]
+  expect headings.map(heading => ledger(tab, heading)[5]) == ["100%", "76 / 45", "65"]
+  expect tab.is_visible("Digging means sowing again on Ipuy's plot (from 100% to 97% damp).")
+
+  dig(tab, "thorn hedge")
+  expect headings.map(heading => ledger(tab, heading)[5]) == ["97%", "73 / 45", "65"]
+  expect tab.is_visible("2 tasks left") and not tab.is_visible("Dig along the thorn hedge")
+  tab.click(role(:tab, "Daybook"))
+  expect tab.has_text(css(".daybook"), "You dug along the thorn hedge.")
+
+  measure(tab, "cattle path")
+  take_up_quarrel(tab, "cattle path")
+  expect tab.is_visible("Nothing is sown beside this line, so a dig spoils nothing.")
+}
+
+test "the warning names both plots, even one that was sown this morning" {
+  set_time_limit(120s)
+  tab = start()
+  stake(tab, "thorn hedge", 10, 9)
+  pass_mornings(tab, 4)
+  stake(tab, "cattle path", 21, 20)
+  measure(tab, "thorn hedge")
+  take_up_quarrel(tab, "thorn hedge")
+  expect tab.is_visible(
+    "Digging means sowing again on Ipuy's plot (from 100% to 92% damp) and Nakht's plot (still"
+      + " 96% damp)."
+  )
 }
