@@ -1,5 +1,7 @@
 // Steps that the page tests share. Most play flood 1, whose truth is in rules/plays.tests.
+import json { Json }
 import test_tabs { BrowserTab, css, open_tab, role }
+import ./rules/game { Move }
 
 pub fn start() -> BrowserTab {
   tab = open_tab("/")
@@ -12,6 +14,17 @@ pub fn start_flood(number: Int) -> BrowserTab {
   tab.click("New flood")
   tab.type("Flood number", "{number}")
   tab.click("Let the river rise")
+  tab
+}
+
+data Save { seed: Int, moves: List<Move>, has_begun: Bool }
+Save is Json
+
+// Opens a game in which these moves have been made already.
+pub fn resume_after(moves: List<Move>, flood: Int = 1) -> BrowserTab {
+  tab = open_tab("/")
+  tab.store(:local, "season", json.encode(Save { seed: flood, moves, has_begun: true }))
+  tab.reload()
   tab
 }
 

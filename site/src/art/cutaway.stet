@@ -1,6 +1,9 @@
 // A plate's picture: the specimen, and the ground cut away to show what it's standing on.
 import ../rules/finds { Specimen }
 import ../rules/land { Edge, bank_edge }
+import ../rules/quarrel { Story }
+import ../rules/shelf { Plate }
+import ./relics { RelicDrawing }
 import ./specimen { SpecimenDrawing }
 
 // The point that label "a" leads to.
@@ -18,15 +21,35 @@ table feature_point(specimen: Specimen) -> (Int, Int) {
   :tamarisk => (-5, -22)
 }
 
-pub view Cutaway(specimen: Specimen) {
-  live point = feature_point(specimen)
+table clue_point(story: Story) -> (Int, Int) {
+  :smoke_pot    => (-22, -78)
+  :ox_bell      => (-34, -76)
+  :whorl        => (-32, -42)
+  :letter       => (-8, -22)
+  :crocodile    => (-24, -10)
+  :purse        => (-42, -40)
+  :sluice_board => (-22, -62)
+  :beer_jar     => (-16, -54)
+  :tally        => (-18, -82)
+  :flask        => (-16, -62)
+}
+
+pub view Cutaway(plate: Plate) {
+  live point = match plate {
+    :sign(find) => feature_point(find.specimen)
+    :relic(story, _) => clue_point(story)
+  }
 
   <svg viewBox="-90 -116 180 172" aria-hidden="true">
     <circle cy="-50" r="58" fill="#f1e5c4"/>
     <g stroke="#2f2216" stroke-width="0.7" stroke-linecap="round" stroke-linejoin="round">
-      if specimen.edge == bank_edge { <Riverbed/> } else { <Soil edge={specimen.edge}/> }
+      if plate.edge() == bank_edge { <Riverbed/> } else { <Soil edge={plate.edge()}/> }
+      if plate is :relic(_, _) { <Pit/> }
     </g>
-    <SpecimenDrawing specimen={specimen}/>
+    match plate {
+      :sign(find) => <SpecimenDrawing specimen={find.specimen}/>
+      :relic(story, _) => <RelicDrawing story={story}/>
+    }
     <Leader letter="a" y={@point.1 - 10} to={@point}/>
     <Leader letter="b" y={4} to={(-52, 7)}/>
     <Leader letter="c" y={36} to={(-10, 27)}/>
@@ -71,6 +94,8 @@ view Soil(edge: Edge) {
   }
   <path d="M0 0q-3 6 0 11t0 11" fill="none" stroke="#faf4e3" stroke-width="1.2"/>
 }
+
+view Pit() { <path d="M-12 0L-6 23Q3 27 12 23L18 0Z" fill="#4a3522"/> }
 
 view Riverbed() {
   <path d="M-66 0H66V48H-66Z" fill="#8dbccb"/>

@@ -15,7 +15,7 @@ pub view Sign(find: Find) {
     class="sign"
     role="presentation"
     transform="translate({along_x(find.along)} {depth_y(find.depth)})"
-    on.click={desk.show_plate(find.specimen)}
+    on.click={desk.show_plate(:sign(find))}
   >
     <g class="sprouting">
       <circle class="halo" cy={-halo_lift} r={halo_radius}/>

@@ -117,7 +117,8 @@ pub fn Game.refusal(self, move: Move) -> Refusal? {
 
   // A line can be dug once, when it's been proved.
   claim if move is :work(:dig(boundary)) {
-    (result is none) == (not @is_over and @tasks_left > 0 and @is_proved(boundary) and not @has_dug(boundary))
+    (result is none)
+      == (not @is_over and @tasks_left > 0 and @is_proved(boundary) and not @has_dug(boundary))
   }
 
   // A quarrel can be ruled on once, and against either neighbor alike, when both have been heard.

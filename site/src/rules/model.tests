@@ -4,6 +4,7 @@ import ./game { Game, Move, replay }
 import ./harvest { moisture, sacks, sown_on }
 import ./land { Boundary, Dike, Household }
 import ./plays { stakes, waits }
+import ./shelf { Plate, plates }
 import ./village { Seed }
 
 type Slip = Int where -4 <= it <= 4
@@ -89,15 +90,20 @@ test "a season agrees with a plain model, and with its own replay" (seed: Seed, 
 
   for step in steps {
     for move in moves_for(game, step) {
-      plates = game.finds()
+      (finds, shelf) = (game.finds(), plates(game))
       if game.refusal(move) is none { model.record(game, move) }
       game.play(move)
       moves.push(move)
       model.compare(game)
       expect replay(seed, moves) == game
+      expect game.finds()[..finds.size] == finds
 
       // A plate's numeral is its place in this list.
-      expect game.finds()[..plates.size] == plates
+      expect plates(game)[..shelf.size] == shelf
+      expect plates(game).filter(plate => plate is :sign(_))
+        == game.finds().map(find => Plate.sign(find))
+      expect plates(game).size
+        == game.finds().size + Boundary.all.count(boundary => game.has_dug(boundary))
     }
   }
 }

@@ -46,3 +46,20 @@ pub fn ruling(boundary: Boundary, is_right: Bool = true) -> Move {
   at_fault = story_of(1, boundary).at_fault
   :work(:rule(boundary, if is_right { at_fault } else { at_fault.other() }))
 }
+
+// Waits for every sign, and then proves and digs every line. It ends on the eleventh morning.
+pub fn every_dig() -> List<Move> {
+  work =
+    Boundary.all.flat_map(boundary => [Move.work(:measure(boundary)), Move.work(:dig(boundary))])
+  waits(8) + four_a_morning(work)
+}
+
+pub fn four_a_morning(work: [Move]) -> List<Move> {
+  var moves = List<Move>()
+  for index, move in work {
+    if index > 0 and index % 4 == 0 { moves.push(:wait) }
+    moves.push(move)
+  }
+
+  moves
+}

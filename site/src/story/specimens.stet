@@ -1,6 +1,6 @@
 // What Nebet the naturalist writes on her plates.
 import ../rules/finds { Find, Specimen }
-import ../rules/land { Boundary, Edge }
+import ../rules/land { Boundary, Edge, bank_edge }
 
 // `feature` names the part that gives the specimen away.
 pub data Label { name: Str, latin: Str, feature: Str }
@@ -29,8 +29,8 @@ pub table buried(edge: Edge) -> Str {
   else => "The old bank"
 }
 
-pub fn cover(specimen: Specimen) -> Str {
-  if specimen == :tamarisk { "The river" } else { "This year's silt" }
+pub fn cover(edge: Edge) -> Str {
+  if edge == bank_edge { "The river" } else { "This year's silt" }
 }
 
 pub fn whereabouts(find: Find) -> Text {

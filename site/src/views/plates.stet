@@ -2,67 +2,78 @@
 import widgets/dialog
 import ../art/cutaway { Cutaway }
 import ../desk
-import ../rules/finds { Find, Specimen }
+import ../rules/finds { Specimen }
+import ../rules/shelf { Plate, plates, plates_a_flood }
 import ../season
+import ../story/captions { caption, numerals }
 import ../story/narration { distance }
-import ../story/specimens { buried, cover, field_note, label, whereabouts }
-
-const numerals = ["I", "II", "III", "IV", "V", "VI", "VII", "VIII", "IX", "X", "XI"]
 
 pub view Plates() {
-  live finds = season.now.finds()
+  live shelf = plates(season.now)
 
   <section class="plates" aria-label="Specimen plates">
-    <h2>"Plates " <small>"{@finds.size} of {Specimen.all.size}"</small></h2>
+    <h2>"Plates " <small>"{@shelf.size} of {plates_a_flood}"</small></h2>
     // A new key brings the shelf back to its start, where the newest plate is.
-    <div class="shelf" key={@finds.size}>
-      for index, find in reverse @finds { <Thumbnail find={find} numeral={numerals[index]}/> }
-      if @finds.size < Specimen.all.size and not season.now.is_over {
-        <p class="blank">"The mud has more to say. Give it a morning or two."</p>
+    <div class="shelf" key={@shelf.size}>
+      for index, plate in reverse @shelf key index {
+        <Thumbnail plate={plate} numeral={numerals[index]}/>
+      }
+      if @shelf.size < plates_a_flood and not season.now.is_over {
+        <p class="blank">
+          if season.now.finds().size < Specimen.all.size {
+            "The mud has more to say. Give it a morning or two."
+          } else {
+            "Nothing more will come up unless you dig for it."
+          }
+        </p>
       }
     </div>
   </section>
-  for index, find in @finds {
-    if desk.open_plate == find.specimen { <Plate find={find} numeral={numerals[index]}/> }
+  for index, plate in @shelf key index {
+    if desk.open_plate == plate { <OpenPlate plate={plate} numeral={numerals[index]}/> }
   }
 }
 
-view Thumbnail(find: Find, numeral: Str) {
+view Thumbnail(plate: Plate, numeral: Str) {
+  live words = caption(plate)
+
   <button
     class="plain thumbnail"
-    aria-label="Plate {numeral}: {label(find.specimen).name}"
-    on.click={desk.show_plate(find.specimen)}
+    aria-label="Plate {numeral}: {@words.name}"
+    on.click={desk.show_plate(plate)}
   >
     <span class="numeral">"Pl. {numeral}"</span>
-    if find.morning == season.now.morning and not season.now.is_over {
+    if plate.drawn_on() == season.now.morning and not season.now.is_over {
       <span class="new">"new"</span>
     }
-    <Cutaway specimen={find.specimen}/>
-    <b>{label(find.specimen).name}</b>
-    <i>{label(find.specimen).latin}</i>
+    <Cutaway plate={plate}/>
+    <b>{@words.name}</b>
+    <i>{@words.latin}</i>
   </button>
 }
 
-view Plate(find: Find, numeral: Str) {
+view OpenPlate(plate: Plate, numeral: Str) {
+  live words = caption(plate)
+
   <dialog.Dialog class="plate" aria-label="Plate {numeral}" on.close={desk.show_plate(none)}>
     <div class="spread">
       <figure>
-        <Cutaway specimen={find.specimen}/>
+        <Cutaway plate={plate}/>
         <ol type="a">
-          <li>{label(find.specimen).feature}</li>
-          <li>{cover(find.specimen)}</li>
-          <li>{buried(find.specimen.edge)}</li>
+          for part in @words.parts { <li>{part}</li> }
         </ol>
       </figure>
       <div class="stack">
         <hgroup>
           <p>"Plate {numeral}"</p>
-          <h3>{label(find.specimen).name}</h3>
-          <p><i>{label(find.specimen).latin}</i></p>
+          <h3>{@words.name}</h3>
+          <p><i>{@words.latin}</i></p>
         </hgroup>
-        <p class="note">{field_note(find.specimen)}</p>
-        <p class="found">{whereabouts(find)}</p>
-        if season.now.is_measured(find) { <p>"Measured at {distance(find)} from the desert."</p> }
+        <p class="note">{@words.note}</p>
+        <p class="found">{@words.whereabouts}</p>
+        if plate is :sign(find) and season.now.is_measured(find) {
+          <p>"Measured at {distance(find)} from the desert."</p>
+        }
         <button on.click={desk.show_plate(none)}>"Put it back"</button>
       </div>
     </div>

@@ -1,5 +1,7 @@
 import test_tabs { css }
-import ../playing { pass_mornings, start }
+import ../playing { dig, measure, pass_mornings, resume_after, start, wade_out }
+import ../rules/land { Boundary }
+import ../rules/plays { every_dig, story_of }
 
 with test_tabs
 
@@ -19,4 +21,68 @@ test "a plate opens to its labels, and closes again" {
   expect tab.is_visible("Found on morning 5, on the temple ditch between Userhat and Kawit.")
   tab.press("escape")
   expect tab.count(css(".plate")) == 0
+}
+
+test "an object takes the next numeral, and keeps it when the tamarisk is found that morning" {
+  set_time_limit(120s)
+  tab = start()
+  pass_mornings(tab, 3)
+  measure(tab, "thorn hedge")
+  dig(tab, "thorn hedge")
+  expect tab.is_visible("Plate VI: Smoke pot") and tab.is_visible("6 of 16")
+  tab.click("Smoke pot, plate VI")
+  expect tab.texts(css(".plate li"))
+    == ["Thorn twigs, cut clean", "This year's silt", "Roots of the old hedge"]
+  expect tab.is_visible("Dug up on morning 4, on the thorn hedge between Ipuy and Nakht.")
+  tab.press("escape")
+  wade_out(tab)
+  for _ in 0..2 {
+    expect tab.is_visible("Plate VI: Smoke pot") and tab.is_visible("Plate VII: Drowned tamarisk")
+    tab.reload()
+  }
+}
+
+test "once every sign is up, the shelf says to dig and not to wait" {
+  tab = start()
+  pass_mornings(tab, 6)
+  expect tab.has_text(css(".blank"), "Give it a morning or two.")
+  pass_mornings(tab, 1)
+  expect tab.texts(css(".blank")) == ["Nothing more will come up unless you dig for it."]
+}
+
+test "each of the ten objects has its own drawing, and a note that points to the one in the wrong" {
+  set_time_limit(120s)
+  (flood, clues) = each(
+    (
+      1,
+      [
+        ("XII: Smoke pot", "Ipuy", "A pot for smoking bees"),
+        ("XIII: Spindle whorl", "Nakht", "So it arrived"),
+        ("XIV: Clay crocodile", "Senet", "from the direction of the loom"),
+        ("XV: Beer jar", "Kawit", "It still smells of malt"),
+        ("XVI: Healer's flask", "Merit", "as the mother wished"),
+      ],
+    ),
+    (
+      101,
+      [
+        ("XII: Ox bell", "Nakht", "broad, flat teeth"),
+        ("XIII: Clay letter", "Senet", "the seal is whole"),
+        ("XIV: Steward's purse", "Userhat", "Must take it round tomorrow"),
+        ("XV: Sluice board", "Userhat", "always from the temple's side"),
+        ("XVI: Maltster's tally", "Kawit", "for his sister"),
+      ],
+    ),
+  )
+
+  tab = resume_after(every_dig(), flood: flood)
+  expect tab.is_visible("16 of 16") and tab.count(css(".blank")) == 0
+  for index, (plate, wrongdoer, clue) in clues {
+    story = story_of(flood, Boundary.all[index])
+    expect story.boundary.neighbor(story.at_fault).title == wrongdoer
+    tab.click("Plate {plate}")
+    expect tab.has_text(css(".note"), clue)
+    expect tab.count(css(".plate [data-relic={story.name}]")) == 1
+    tab.press("escape")
+  }
 }

@@ -4,7 +4,9 @@ import ../desk
 import ../rules/game { Game }
 import ../rules/harvest { moisture, seedbed }
 import ../rules/land { Boundary, Side }
+import ../rules/shelf { plates }
 import ../season
+import ../story/captions { caption, numerals }
 import ../story/narration { speeches }
 import ../story/quarrels { gossip }
 import ./task_button { TaskButton }
@@ -49,7 +51,16 @@ view Digging(boundary: Boundary) {
 
   <div class="digging">
     if @game.has_dug(boundary) {
-      <p>"You have dug here."</p>
+      for index, plate in plates(@game) key index {
+        if plate is :relic(story, _) and story.boundary == boundary {
+          <p>
+            "Dug up here: "
+            <button class="link" on.click={desk.show_plate(plate)}>
+              "{caption(plate).name}, plate {numerals[index]}"
+            </button>
+          </p>
+        }
+      }
     } else {
       <TaskButton
         job={:dig(boundary)}

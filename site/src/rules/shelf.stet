@@ -1,0 +1,41 @@
+// Nebet's plates: one for each sign, and one for each thing that's been dug up.
+import ./finds { Find, Specimen }
+import ./game { Game, Morning }
+import ./land { Boundary, Edge }
+import ./quarrel { Story }
+
+pub type Plate = sign(Find) | relic(story: Story, morning: Morning)
+
+pub const plates_a_flood = Specimen.all.size + Boundary.all.size
+
+pub fn Plate.drawn_on(self) -> Int {
+  match self {
+    :sign(find) => find.morning
+    :relic(_, morning) => morning
+  }
+}
+
+pub fn Plate.edge(self) -> Edge {
+  match self {
+    :sign(find) => find.specimen.edge
+    :relic(story, _) => story.boundary.edge
+  }
+}
+
+// A plate's numeral is its place in this list. It follows the daybook, so it grows only at its end.
+pub fn plates(game: Game) -> List<Plate> {
+  finds = game.finds()
+  game.daybook.flat_map(entry => match entry.event {
+    :dawned =>
+      signs(finds.filter(find => find.morning == entry.morning and not was_waded_to(game, find)))
+    :sounded_river => signs(finds.filter(find => was_waded_to(game, find)))
+    :dug(story) => [Plate.relic(story, entry.morning)]
+    else => []
+  })
+}
+
+fn signs(finds: [Find]) -> List<Plate> { finds.map(find => Plate.sign(find)) }
+
+fn was_waded_to(game: Game, find: Find) -> Bool {
+  find.specimen == :tamarisk and game.has_happened(:sounded_river)
+}
