@@ -63,3 +63,15 @@ pub fn four_a_morning(work: [Move]) -> List<Move> {
 
   moves
 }
+
+// Drives the stakes, four a morning, and then hears everyone and makes the rulings.
+pub fn stake_and_rule(
+  knots: [(Int, Int)],
+  rightly: [Boundary],
+  wrongly: [Boundary] = [],
+) -> List<Move> {
+  var work = List<Move>()
+  for index, (north, south) in knots { work += stakes(Boundary.all[index], north, south) }
+  work += hearings(Household.all) + rightly.map(boundary => ruling(boundary))
+  four_a_morning(work + wrongly.map(boundary => ruling(boundary, is_right: false)))
+}
