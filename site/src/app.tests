@@ -1,5 +1,7 @@
 import test_tabs { css, open_tab, role }
-import ./playing { hear, ledger, pass_mornings, stake, start, start_flood }
+import ./playing { hear, ledger, pass_mornings, resume_after, stake, start, start_flood }
+import ./rules/land { Boundary }
+import ./rules/plays { stake_and_rule, waits }
 
 with test_tabs
 
@@ -75,4 +77,15 @@ test "aimless clicking breaks nothing" {
   tab = start()
   pass_mornings(tab, 4)
   tab.run_random_steps(60)
+}
+
+test "a ledger with gifts in three figures fits a phone, a tablet and a laptop" {
+  set_time_limit(120s)
+  tab = resume_after(stake_and_rule([(35, 35), (40, 40), (45, 45)], Boundary.all) + waits(12))
+  expect ledger(tab, "Harvest")[5] == "280 − 219 = 61 / 45"
+  for width in [360, 820, 1100] {
+    tab.resize(width, 800)
+    expect not tab.overflows_horizontally(css("html"))
+    expect tab.bounding_box(css(".ledger table")).width <= tab.bounding_box(css(".desk")).width
+  }
 }

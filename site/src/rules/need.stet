@@ -1,6 +1,7 @@
 // What the player may be told of the sacks that a household needs.
 import ./game { Game }
-import ./harvest { sacks, sacks_eaten, sacks_needed }
+import ./giving { sacks_kept }
+import ./harvest { sacks_eaten, sacks_needed }
 import ./land { Boundary, Household, bank_edge }
 import ./trust { believed_beds, expected_beds }
 
@@ -38,7 +39,7 @@ fn is_field_proved(game: Game, household: Household) -> Bool {
 pub fn looks_short(game: Game, household: Household) -> Bool {
   match shown_need(game, household) {
     :unknown => false
-    :own_word(needed) | :known(needed) => sacks(game, household) < needed
+    :own_word(needed) | :known(needed) => sacks_kept(game, household) < needed
   }
 }
 

@@ -1,6 +1,7 @@
 // What came of it all: for the village, for each household, and for the surveyor.
 import ../rules/ending { Ending, honest_losers, loss, windfall }
 import ../rules/game { Game }
+import ../rules/giving { gifts, sacks_kept }
 import ../rules/harvest { sacks, sacks_needed }
 import ../rules/land { Household }
 import ../rules/trust { trust, willing_trust }
@@ -21,10 +22,11 @@ pub fn tale(game: Game, ending: Ending) -> Text {
   match ending {
     :unsown => "The scribe came, and there was ground that you had given to nobody. It grew the"
       + " finest sedge and poppies that I ever saw. I have drawn them all, and cannot eat the"
-      + " drawings. A wrong line would have fed someone."
+      + " drawings. A wrong line would at least have grown barley."
     :old_lines => "Every stake stands within a knot of where the old one stood. The scribe had"
       + " never seen such work, and no court could fault it. So the river's bill was left with"
-      + " Merit. The mud knows just what was. It never claimed to know what should be."
+      + " Merit{if has_had_help(game, :merit) { ", though she had help with it" } else { "" }}."
+      + " The mud knows just what was. It never claimed to know what should be."
     :lie_rewarded(who) => "{who.title} invented a boundary, and your stakes strayed the same way."
       + " People will dig along your line now, and things will seed there. After the next flood the"
       + " mud will swear to it, quite truthfully. That is what frightens me."
@@ -58,26 +60,60 @@ pub fn reckoning(game: Game) -> Text {
     + " the honest: {losers.join(", ")}."
 }
 
+// It's none if no sack changed hands.
+pub fn charity(game: Game) -> Text? {
+  sentences = gifts(game).map(
+    gift => "{gift.giver.title} gave {gift.taker.title} {gift.sacks.with_noun("sack", "sacks")}."
+  )
+
+  if sentences.is_empty() { none } else { sentences.join(" ") }
+}
+
 pub fn fate(game: Game, household: Household) -> Text {
-  is_fed = sacks(game, household) >= sacks_needed(game, household)
-  "{fortune(household, is_fed)} {regard(household, is_friend(game, household))}"
+  "{fortune(household, lot(game, household))} {regard(household, is_friend(game, household))}"
+}
+
+// All but the last are fed.
+type Lot = own_crop | gave_all | helped | short
+
+fn lot(game: Game, household: Household) -> Lot {
+  (kept, needed) = (sacks_kept(game, household), sacks_needed(game, household))
+  if kept < needed { return :short }
+  if has_had_help(game, household) { return :helped }
+  if kept == needed and sacks(game, household) > kept { :gave_all } else { :own_crop }
+}
+
+fn has_had_help(game: Game, household: Household) -> Bool {
+  sacks_kept(game, household) > sacks(game, household)
 }
 
 fn is_friend(game: Game, household: Household) -> Bool { trust(game, household) >= willing_trust }
 
-table fortune(household: Household, is_fed: Bool) -> Str {
-  :ipuy    | true  => "fills his bin, and all three girls outgrow their sandals."
-  :ipuy    | false => "sells the hives, and the eldest girl goes into service."
-  :nakht   | true  => "keeps all four oxen, and is rehearsing a second proposal."
-  :nakht   | false => "leads two oxen to market, and walks home the long way."
-  :senet   | true  => "has enough put by to string a second loom."
-  :senet   | false => "weaves by night now, with another woman's thread."
-  :userhat | true  => "feeds all nine relations, and pays for half the shroud."
-  :userhat | false => "grows thin, and so, for the first time, does the god."
-  :kawit   | true  => "clears her debt, and the beer improves."
-  :kawit   | false => "borrows again, against next year's mud."
-  :merit   | true  => "brings in enough, and her boy plants a tamarisk."
-  :merit   | false => "sells the ferry, and goes gleaning in the next village."
+table fortune(household: Household, lot: Lot) -> Str {
+  :ipuy    | :own_crop => "fills his bin, and all three girls outgrow their sandals."
+  :ipuy    | :gave_all => "keeps just what three girls will eat, and parts with the rest."
+  :ipuy    | :helped   => "gets by on barley that he didn't grow, and keeps his hives."
+  :ipuy    | :short    => "sells the hives, and the eldest girl goes into service."
+  :nakht   | :own_crop => "keeps all four oxen, and is rehearsing a second proposal."
+  :nakht   | :gave_all => "issues every spare sack, and puts the oxen on marching rations."
+  :nakht   | :helped   => "is relieved by a column of sacks, and keeps all four oxen."
+  :nakht   | :short    => "leads two oxen to market, and walks home the long way."
+  :senet   | :own_crop => "has enough put by to string a second loom."
+  :senet   | :gave_all => "counts out exactly enough, and the second loom can wait."
+  :senet   | :helped   => "has enough, thanks to a gift, and is weaving one in return."
+  :senet   | :short    => "weaves by night now, with another woman's thread."
+  :userhat | :own_crop => "feeds all nine relations, and pays for half the shroud."
+  :userhat | :gave_all => "feeds nine relations, gives away the rest, and denies it."
+  :userhat | :helped   => "feeds all nine relations with help, which he enters as an offering."
+  :userhat | :short    => "grows thin, and so, for the first time, does the god."
+  :kawit   | :own_crop => "clears her debt, and the beer improves."
+  :kawit   | :gave_all => "feeds her five, and gives away what would have been beer."
+  :kawit   | :helped   => "feeds her five on barley that nobody will ask to have back."
+  :kawit   | :short    => "borrows again, against next year's mud."
+  :merit   | :own_crop => "brings in enough, and her boy plants a tamarisk."
+  :merit   | :gave_all => "has just enough left, and has found that she likes giving."
+  :merit   | :helped   => "is fed from another's bin, and keeps the ferry for her boy."
+  :merit   | :short    => "sells the ferry, and goes gleaning in the next village."
 }
 
 table regard(household: Household, is_friend: Bool) -> Str {

@@ -18,6 +18,7 @@ h2 {
 
 .tale { font-style: italic }
 .reckoning { padding: 0.4rem 0; border-block: 1px solid var(--rule); font-size: 0.93rem }
+.gifts { font-size: 0.93rem; font-weight: 700; color: var(--reed) }
 ul { display: grid; gap: 0.25rem; margin: 0; padding: 0; --portrait: 2.1rem }
 
 li {

@@ -16,6 +16,7 @@ pub view HarvestHome() {
     <h2 tabindex="-1" autofocus>{epilogue.title(@outcome)}</h2>
     <p class="tale">{epilogue.tale(@game, @outcome)}</p>
     <p class="reckoning">{epilogue.reckoning(@game)}</p>
+    if epilogue.charity(@game) is some(gifts) { <p class="gifts">{gifts}</p> }
     <ul>
       for household in reverse Household.all {
         <li>

@@ -1,7 +1,7 @@
 import test_tabs { BrowserTab, css }
-import ../playing { ledger, pass_mornings, stake, start, start_flood }
+import ../playing { ledger, pass_mornings, resume_after, rule, stake, start, start_flood }
 import ../rules/land { Boundary }
-import ../rules/plays { old_knots }
+import ../rules/plays { old_knots, stake_and_rule, waits }
 
 with test_tabs
 
@@ -85,4 +85,46 @@ test "the last morning warns of unstaked fields, which then grow nothing" {
   expect tab.is_visible("The Year of Sedge")
   expect ledger(tab, "Harvest") == ["0 / 81", "0 / 60", "0 / 57", "0 / 48", "0 / 52", "92 / 45"]
   expect tab.is_visible("One household asks for you next flood. It is a beginning.")
+}
+
+test "peace on the channel feeds Merit, though no forecast said so" {
+  set_time_limit(120s)
+  tab = resume_after(stake_and_rule(old_knots, []) + waits(1))
+  rule(tab, "old channel", "Merit")
+  expect ledger(tab, "Harvest")[..2] == ["62 / says 91", "98 / says 96"]
+  tab.click("Seal the survey")
+  tab.click("Go to the harvest")
+  expect tab.is_visible("The Letter of the Mud") and tab.is_visible("Kawit gave Merit 19 sacks.")
+  expect tab.texts(css(".ledger h2 small")) == ["sacks grown + got − given / needed"]
+  expect ledger(tab, "Harvest")
+    == ["62 + 19 = 81 / 81", "98 − 19 = 79 / 60", "95 / 57", "79 / 48", "88 / 52", "76 / 45"]
+  expect tab.count(css(".hungry")) == 0
+  expect tab.texts(css(".ending li"))[0]
+    .starts_with("Merit is fed from another's bin, and keeps the ferry")
+  expect tab.texts(css(".tale"))[0]
+    .contains("left with Merit, though she had help with it. The mud")
+}
+
+test "a wrong ruling on the channel leaves Merit short, whatever peace there is inland" {
+  tab = resume_after(stake_and_rule(old_knots, Boundary.all[..4], wrongly: [:channel]) + [:seal])
+  expect tab.texts(css(".hungry")) == ["62 / 81"] and tab.count(css(".gifts, .gift")) == 0
+  expect tab.texts(css(".ending li"))[0].starts_with("Merit sells the ferry")
+  expect tab.texts(css(".tale"))[0].contains("left with Merit. The mud")
+}
+
+test "the ending lists every gift, and whoever gets too little is still short" {
+  tab = resume_after(stake_and_rule(old_knots[..4], Boundary.all) + waits(12))
+  expect tab.is_visible("The Year of Sedge")
+  expect tab.is_visible(
+    "Userhat gave Merit 38 sacks. Senet gave Merit 31 sacks. Nakht gave Merit 12 sacks. Nakht gave"
+      + " Kawit 24 sacks. Ipuy gave Kawit 31 sacks."
+  )
+  expect ledger(tab, "Harvest") == [
+    "0 + 81 = 81 / 81", "0 + 55 = 55 / 60", "95 − 38 = 57 / 57", "79 − 31 = 48 / 48",
+    "88 − 36 = 52 / 52", "76 − 31 = 45 / 45",
+  ]
+  expect tab.texts(css(".hungry")) == ["0 + 55 = 55 / 60"]
+  fates = tab.texts(css(".ending li"))
+  expect fates[1].starts_with("Kawit borrows again")
+    and fates[3].contains("the second loom can wait")
 }

@@ -29,6 +29,7 @@
   /* A household's word goes below its harvest if there's no room beside it. */
   .ledger :global(td:last-child) { white-space: normal }
   .own-word { white-space: nowrap }
+  .gift { display: block; white-space: nowrap }
 }
 
 @media (width >= 1100px) and (height < 900px) {

@@ -3,6 +3,7 @@ import fields
 import extra/data_table { Column, column }
 import ../art/people { look }
 import ../rules/game { Game }
+import ../rules/giving { sacks_kept }
 import ../rules/harvest { sacks, seedbed }
 import ../rules/land { Household }
 import ../rules/need { Need, looks_short, shown_need }
@@ -17,6 +18,8 @@ pub data Account {
   moisture: Int,
   trust: Int,
   sacks: Int,
+  // The same as `sacks`, until some are given or got.
+  sacks_kept: Int,
   need: Need,
   is_short: Bool,
 }
@@ -31,6 +34,7 @@ fn account(game: Game, household: Household) -> Account {
     moisture: seedbed(game, household),
     trust: trust(game, household),
     sacks: sacks(game, household),
+    sacks_kept: sacks_kept(game, household),
     need: shown_need(game, household),
     is_short: looks_short(game, household),
   }
@@ -63,7 +67,9 @@ pub view Ledger() {
     <h2>
       "Ledger "
       <small>
-        "sacks grown / needed" if not @game.is_over { "; ≈ is a forecast" }
+        "sacks grown"
+        if @accounts.any(row => row.sacks_kept != row.sacks) { " + got − given" }
+        " / needed" if not @game.is_over { "; ≈ is a forecast" }
       </small>
     </h2>
     <data_table.Table table={@table} label="Ledger" cards={false}>
@@ -94,7 +100,12 @@ view Cell(row: Account, field: Str) {
     else => {
       <span class.hungry={row.is_short}>
         if row.beds == 0 and not season.now.is_over { "≈" }
-        "{row.sacks} / "
+        gift = row.sacks_kept - row.sacks
+        if gift != 0 {
+          <span class="gift">"{row.sacks} {if gift > 0 { "+" } else { "−" }} {gift.abs()} ="</span>
+          " "
+        }
+        "{row.sacks_kept} / "
         match row.need {
           :unknown => "?"
           :own_word(needed) => <i class="own-word">"says {needed}"</i>
