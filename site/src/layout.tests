@@ -1,7 +1,8 @@
 import test_tabs { BrowserTab, css, open_tab, role }
-import ./playing { hear, pass_mornings, stake }
+import ./playing { hear, pass_mornings, resume_after, stake, take_up_quarrel }
+import ./rules/game { Move }
 import ./rules/land { Boundary }
-import ./rules/plays { old_knots }
+import ./rules/plays { four_a_morning, old_knots, stake_and_rule, waits }
 
 with test_tabs
 
@@ -47,4 +48,20 @@ test "on a laptop, the whole ledger shows beside every screen of the game" {
   daybook = tab.bounding_box(css(".daybook"))
   expect daybook.y + 100.0 < tab.bounding_box(css(".ledger")).y
   expect not daybook.overlaps(tab.bounding_box("Nebet's daybook"))
+}
+
+test "the whole ledger shows beside a quarrel with a warning and speeches, and an ending with gifts" {
+  set_time_limit(300s)
+  proofs = four_a_morning(Boundary.all.map(boundary => Move.work(:measure(boundary))))
+  tab = resume_after(stake_and_rule(old_knots, Boundary.all) + waits(2) + proofs)
+  tab.set_reduced_motion(true)
+  for boundary in Boundary.all {
+    take_up_quarrel(tab, boundary.title)
+    expect tab.count(css(".digging strong, .answers blockquote")) == 3
+    expect_whole_ledger(tab)
+  }
+
+  tab.click("Seal the survey")
+  tab.click("Go to the harvest")
+  expect_whole_ledger(tab)
 }

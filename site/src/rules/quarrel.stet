@@ -22,13 +22,16 @@ pub table Standing | title: Str {
   embittered       | "embittered"
 }
 
+// If a quarrel is ruled on in these entries, its true story and the side that was ruled against.
+pub fn ruling_in(entries: [Entry], boundary: Boundary) -> (Story, Side)? {
+  entry =
+    try entries.first_where(entry => entry.event is :ruled(story, _) and story.boundary == boundary)
+  :ruled(story, against) = entry.event else panic("a ruling was just found")
+  (story, against)
+}
+
 // How a quarrel stands once these entries have been written.
 pub fn standing_after(entries: [Entry], boundary: Boundary) -> Standing {
-  for entry in entries {
-    if entry.event is :ruled(story, against) and story.boundary == boundary {
-      return if against == story.at_fault { :at_peace } else { :embittered }
-    }
-  }
-
-  :open
+  (story, against) = ruling_in(entries, boundary) else return :open
+  if against == story.at_fault { :at_peace } else { :embittered }
 }

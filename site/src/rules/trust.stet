@@ -1,6 +1,7 @@
 // What each household expects, and what it thinks of the surveyor.
 import ./game { Game }
 import ./land { Boundary, Dike, Edge, Household, Line, beds_between, farthest_bank }
+import ./quarrel { ruling_in }
 
 // A household with this much trust will give up land when it's asked to.
 pub const willing_trust = 60
@@ -67,14 +68,9 @@ fn rulings(game: Game, household: Household, cause: Cause) -> Int {
 }
 
 fn ruling_as_felt(game: Game, boundary: Boundary, neighbor: Household) -> Cause? {
-  for entry in game.daybook {
-    if entry.event is :ruled(story, against) and story.boundary == boundary {
-      if boundary.neighbor(against) != neighbor { return :support }
-      return if against == story.at_fault { :rebuke } else { :injustice }
-    }
-  }
-
-  none
+  (story, against) = try ruling_in(game.daybook, boundary)
+  if boundary.neighbor(against) != neighbor { return :support }
+  if against == story.at_fault { :rebuke } else { :injustice }
 }
 
 fn stakes_moved(game: Game, household: Household) -> Int {

@@ -3,7 +3,8 @@ import ../rules/ending { Ending, honest_losers, loss, windfall }
 import ../rules/game { Game }
 import ../rules/giving { gifts, sacks_kept }
 import ../rules/harvest { sacks, sacks_needed }
-import ../rules/land { Household }
+import ../rules/land { Boundary, Household }
+import ../rules/quarrel { Story, ruling_in }
 import ../rules/trust { trust, willing_trust }
 import ./narration { beds }
 
@@ -129,6 +130,46 @@ table regard(household: Household, is_friend: Bool) -> Str {
   :kawit   | false => "Your jug is mostly Nile."
   :merit   | true  => "She teaches the boy your knots."
   :merit   | false => "She is always very polite to you."
+}
+
+// How a quarrel stands, four months on.
+pub fn aftermath(game: Game, boundary: Boundary) -> Text {
+  (story, against) = ruling_in(game.daybook, boundary) else return left_open(boundary)
+  if against == story.at_fault { made_up(story) } else { soured(story) }
+}
+
+table left_open(boundary: Boundary) -> Str {
+  :hedge   => "Ipuy and the ox go on staring at each other."
+  :path    => "Each is waiting for the other to speak."
+  :flax    => "Senet still asks after it by name."
+  :ditch   => "Userhat is working on a third cold."
+  :channel => "Two women tend one grave, on different days."
+}
+
+table made_up(story: Story) -> Str {
+  :smoke_pot    => "Ipuy has apologized to the ox, in person."
+  :ox_bell      => "Nakht has planted a new one, and stands guard."
+  :whorl        => "Senet is teaching Nakht to read."
+  :letter       => "Senet now delivers her answers herself."
+  :crocodile    => "Senet has her copper, and shakes every present."
+  :purse        => "Userhat has paid, and only then written it down."
+  :sluice_board => "The god has a new latch, and sulks."
+  :beer_jar     => "Kawit's children come by day, and shut it after them."
+  :tally        => "Kawit goes down to the water with Merit."
+  :flask        => "Merit and Kawit tell the boy about him, together."
+}
+
+table soured(story: Story) -> Str {
+  :smoke_pot    => "The ox was innocent, and Nakht won't forget it."
+  :ox_bell      => "Ipuy has turned his back, and the ox has had seconds."
+  :whorl        => "Senet did answer, and wishes that she hadn't."
+  :letter       => "Nakht never got his answer, and has stopped waiting."
+  :crocodile    => "Userhat did send the price, and buys his linen elsewhere."
+  :purse        => "Senet was never paid, and now never will be."
+  :sluice_board => "Kawit has the blame, and the god has the mud."
+  :beer_jar     => "The ditch runs dry, and Userhat glares at the brewery."
+  :tally        => "Merit bears the blame for Kawit's malt."
+  :flask        => "Kawit bears the blame for an errand that wasn't hers."
 }
 
 pub fn farewell(game: Game) -> Text {

@@ -45,7 +45,7 @@ pub fn speeches(event: Event) -> List<Speech> {
   }
 }
 
-fn answers_to_ruling(story: Story, against: Side) -> List<Speech> {
+pub fn answers_to_ruling(story: Story, against: Side) -> List<Speech> {
   told = telling(story)
   (loser, winner) = (story.boundary.neighbor(against), story.boundary.neighbor(against.other()))
   if against == story.at_fault {

@@ -17,6 +17,7 @@ h2 {
 }
 
 .tale { font-style: italic }
+footer { display: flex; justify-content: space-between }
 .reckoning { padding: 0.4rem 0; border-block: 1px solid var(--rule); font-size: 0.93rem }
 .gifts { font-size: 0.93rem; font-weight: 700; color: var(--reed) }
 ul { display: grid; gap: 0.25rem; margin: 0; padding: 0; --portrait: 2.1rem }
@@ -30,6 +31,10 @@ li {
   line-height: 1.2;
 }
 
+.aftermath { padding: 0.3rem 0; border-block: 1px solid var(--rule); font-size: 0.93rem }
+.aftermath p { padding-left: 1rem; text-indent: -1rem }
+.aftermath p::first-letter { text-transform: uppercase }
+
 @keyframes unroll { from { opacity: 0; translate: 0 1rem } }
 
 @media (width >= 1100px) and (height < 900px) {
@@ -40,3 +45,26 @@ li {
   ul { gap: 0.1rem; --portrait: 1.9rem }
   li { line-height: 1.1 }
 }
+
+/* Here the ending may have to scroll, to keep the ledger in view. It fades out behind its button. */
+@media screen and (width >= 1100px) and (height >= 720px) {
+  .ending { padding-bottom: 0 }
+
+  footer {
+    position: sticky;
+    bottom: 0;
+    margin-top: -0.3rem;
+    padding: 0.8rem 0 0.4rem;
+    background: linear-gradient(transparent, var(--sheet) 0.8rem);
+  }
+
+  footer::after {
+    content: "More below ↓" / "";
+    font-style: italic;
+    opacity: 0;
+    animation: read-on linear both;
+    animation-timeline: scroll();
+  }
+}
+
+@keyframes read-on { 0%, 85% { opacity: 1 } }

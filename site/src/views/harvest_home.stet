@@ -1,10 +1,11 @@
 // The end of the story, which takes the workbench's place.
 import ../art/people { Portrait, look }
 import ../rules/ending { ending }
-import ../rules/land { Household }
+import ../rules/land { Boundary, Household }
 import ../rules/trust { trust }
 import ../season
 import ../story/epilogue
+import ../story/quarrels { gossip }
 import ./daybook { Daybook }
 
 pub view HarvestHome() {
@@ -25,10 +26,20 @@ pub view HarvestHome() {
         </li>
       }
     </ul>
+    <div class="aftermath">
+      for boundary in reverse Boundary.all {
+        <p>
+          <b>"{gossip(boundary).name}: {@game.standing(boundary).title}."</b>
+          " {epilogue.aftermath(@game, boundary)}"
+        </p>
+      }
+    </div>
     <p class="tale">{epilogue.farewell(@game)}</p>
-    <button class="link" aria-expanded={@is_reading} on.click={@is_reading = not @is_reading}>
-      "Nebet's daybook"
-    </button>
+    <footer>
+      <button class="link" aria-expanded={@is_reading} on.click={@is_reading = not @is_reading}>
+        "Nebet's daybook"
+      </button>
+    </footer>
     // Taking the focus scrolls it into view.
     if @is_reading { <div tabindex="-1" autofocus><Daybook/></div> }
   </article>

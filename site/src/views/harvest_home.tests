@@ -128,3 +128,17 @@ test "the ending lists every gift, and whoever gets too little is still short" {
   expect fates[1].starts_with("Kawit borrows again")
     and fates[3].contains("the second loom can wait")
 }
+
+test "the ending tells how each quarrel stands" {
+  tab = resume_after(stake_and_rule(old_knots, [:hedge, :channel], wrongly: [:path]) + [:seal])
+  expect tab.texts(css(".aftermath b")).map(heading => heading.lower_ascii()) == [
+    "the night the ferryman went out: at peace.",
+    "the ditch opened at night: open.",
+    "the unpaid shroud: open.",
+    "nakht's proposal: embittered.",
+    "the eaten hedge: at peace.",
+  ]
+  for words in ["Ipuy has apologized to the ox", "Senet did answer", "a third cold"] {
+    expect tab.has_text(css(".aftermath"), words)
+  }
+}

@@ -4,10 +4,11 @@ import ../desk
 import ../rules/game { Game }
 import ../rules/harvest { moisture, seedbed }
 import ../rules/land { Boundary, Side }
+import ../rules/quarrel { ruling_in }
 import ../rules/shelf { plates }
 import ../season
 import ../story/captions { caption, numerals }
-import ../story/narration { speeches }
+import ../story/narration { answers_to_ruling }
 import ../story/quarrels { gossip }
 import ./task_button { TaskButton }
 
@@ -115,14 +116,10 @@ view Rulings(boundary: Boundary) {
 
 // What the two said when they were given the ruling.
 view Answers(boundary: Boundary) {
-  live ruling = season.now.daybook.first_where(
-    entry => entry.event is :ruled(story, _) and story.boundary == boundary
-  )
-
-  entry = @ruling else return
+  (story, against) = ruling_in(season.now.daybook, boundary) else return
 
   <div class="answers" role="status">
-    for said in speeches(entry.event) key said.speaker {
+    for said in answers_to_ruling(story, against) key said.speaker {
       <blockquote style.border-color={look(said.speaker).color}>
         <b>"{said.speaker.title}: "</b>"“{said.words}”"
       </blockquote>
