@@ -1,6 +1,6 @@
 // The story's words have to be true of the game as it was played.
-import test_tabs { BrowserTab, css }
-import ../playing { hear, pass_mornings, stake, start, wade_out }
+import test_tabs { BrowserTab, css, role }
+import ../playing { hear, pass_mornings, rule, stake, start, wade_out }
 import ../rules/land { Boundary }
 import ../rules/plays { old_knots }
 
@@ -44,4 +44,22 @@ test "an ending doesn't say that the liar told you anything, if she never spoke"
   expect tab.texts(css(".ending h2")) == ["A Lie Takes Root"]
   tale = tab.texts(css(".tale"))[0]
   expect tale.starts_with("Kawit") and not tale.contains("told you")
+}
+
+test "Kawit speaks kindly of Merit once they're at peace, and the daybook keeps what she said before" {
+  set_time_limit(120s)
+  tab = start()
+  wade_out(tab)
+  for name in ["Merit", "Kawit"] { hear(tab, name) }
+  tab.click("Ask to give up 4 beds")
+  expect tab.has_text(css(".visit"), "has not spoken")
+  pass_mornings(tab, 1)
+  rule(tab, "old channel", "Merit")
+  tab.click(role(:tab, "Hear"))
+  expect not tab.has_text(css(".visit"), "has not spoken")
+  expect tab.has_text(css("blockquote"), "Come here, sister.")
+  tab.click("Ask to give up 4 beds")
+  expect tab.has_text(css("blockquote"), "I wish Merit well")
+  tab.click(role(:tab, "Daybook"))
+  expect tab.has_text(css(".daybook"), "That woman has had enough")
 }

@@ -71,7 +71,17 @@ pub fn charity(game: Game) -> Text? {
 }
 
 pub fn fate(game: Game, household: Household) -> Text {
-  "{fortune(household, lot(game, household))} {regard(household, is_friend(game, household))}"
+  "{fortune(game, household)} {regard(household, is_friend(game, household))}"
+}
+
+fn fortune(game: Game, household: Household) -> Text {
+  if household == :nakht
+      and lot(game, :nakht) == :own_crop
+      and game.standing(:path) == :embittered {
+    return "keeps all four oxen, and talks mostly to them."
+  }
+
+  usual_fortune(household, lot(game, household))
 }
 
 // All but the last are fed.
@@ -90,7 +100,7 @@ fn has_had_help(game: Game, household: Household) -> Bool {
 
 fn is_friend(game: Game, household: Household) -> Bool { trust(game, household) >= willing_trust }
 
-table fortune(household: Household, lot: Lot) -> Str {
+table usual_fortune(household: Household, lot: Lot) -> Str {
   :ipuy    | :own_crop => "fills his bin, and all three girls outgrow their sandals."
   :ipuy    | :gave_all => "keeps just what three girls will eat, and parts with the rest."
   :ipuy    | :helped   => "gets by on barley that he didn't grow, and keeps his hives."
@@ -103,7 +113,7 @@ table fortune(household: Household, lot: Lot) -> Str {
   :senet   | :gave_all => "counts out exactly enough, and the second loom can wait."
   :senet   | :helped   => "has enough, thanks to a gift, and is weaving one in return."
   :senet   | :short    => "weaves by night now, with another woman's thread."
-  :userhat | :own_crop => "feeds all nine relations, and pays for half the shroud."
+  :userhat | :own_crop => "feeds all nine relations, and a tenth gets wind of it."
   :userhat | :gave_all => "feeds nine relations, gives away the rest, and denies it."
   :userhat | :helped   => "feeds all nine relations with help, which he enters as an offering."
   :userhat | :short    => "grows thin, and so, for the first time, does the god."
@@ -140,7 +150,7 @@ pub fn aftermath(game: Game, boundary: Boundary) -> Text {
 
 table left_open(boundary: Boundary) -> Str {
   :hedge   => "Ipuy and the ox go on staring at each other."
-  :path    => "Each is waiting for the other to speak."
+  :path    => "It is entering its tenth year."
   :flax    => "Senet still asks after it by name."
   :ditch   => "Userhat is working on a third cold."
   :channel => "Two women tend one grave, on different days."

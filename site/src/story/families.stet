@@ -1,5 +1,7 @@
 // The six households, and everything that they say.
+import ../rules/game { Entry }
 import ../rules/land { Household }
+import ../rules/quarrel { standing_after }
 
 pub data Family {
   trade: Text,
@@ -13,6 +15,16 @@ pub data Family {
   refusal: Text,
 }
 
+// How a household talks, and is talked of, once these entries have been written. Each but Merit has
+// a grudge against its neighbor toward the river, and drops it if they make peace.
+pub fn family_after(entries: [Entry], household: Household) -> Family {
+  has_forgiven = household.boundaries().any(
+    boundary => boundary.inland == household and standing_after(entries, boundary) == :at_peace
+  )
+
+  if has_forgiven { family_at_peace(household) } else { family(household) }
+}
+
 pub table family(household: Household) -> Family {
   :ipuy    => ipuy
   :nakht   => nakht
@@ -22,10 +34,20 @@ pub table family(household: Household) -> Family {
   :merit   => merit
 }
 
+// The testimony always comes before a ruling, so it needs no second version.
+table family_at_peace(household: Household) -> Family {
+  :ipuy    => ipuy_at_peace
+  :nakht   => nakht_at_peace
+  :senet   => senet_at_peace
+  :userhat => userhat_at_peace
+  :kawit   => kawit_at_peace
+  :merit   => merit
+}
+
 const ipuy = Family {
   trade: "the beekeeper",
-  about: "He is raising three granddaughters on the highest, driest field. He has not forgiven"
-    + " Nakht's ox for eating the hedge.",
+  about: "He is raising three granddaughters on the highest, driest field. He blames Nakht's ox"
+    + " for the gap in the hedge, and has not forgiven it.",
   testimony: "Sixty floods I have seen, and the hedge was always well down the slope. My bees were"
     + " tired when they got there. If it seemed nearer last year, that is because Nakht's ox ate"
     + " the far side of it.",
@@ -35,6 +57,12 @@ const ipuy = Family {
   outrage: "I held you on my knee when you were stung. Go away. I am going to tell the bees.",
   consent: "A hive that loses a comb does not make one bee go hungry. Take my share, child.",
   refusal: "The river has never once come up here to do me a favor. Why should I pay its debts?",
+}
+
+const ipuy_at_peace = Family {
+  ..ipuy,
+  about: "He is raising three granddaughters on the highest, driest field. He is on good terms"
+    + " with Nakht again, and even with the ox.",
 }
 
 const nakht = Family {
@@ -52,19 +80,36 @@ const nakht = Family {
   refusal: "I gave up ground once, under a better officer than you. I did not care for it.",
 }
 
+const nakht_at_peace = Family {
+  ..nakht,
+  about: "An old soldier with four oxen. He knows at last what became of Senet's answer, and has"
+    + " been seen washing the cattle.",
+  confession: "I moved the path on purpose, so that she would have to come out and shout at me. I"
+    + " had no idea then that she might come out and talk.",
+}
+
 const senet = Family {
   trade: "the weaver",
-  about: "She keeps two sisters and a loom. Userhat has owed her for his mother's shroud for so"
-    + " long that she asks after it by name.",
+  about: "She keeps two sisters and a loom. She has been dunning Userhat for his mother's shroud"
+    + " for so long that she asks after it by name.",
   testimony: "I count threads for a living, so I do not misremember. My flax ran from that man's"
     + " dung heap to well inside what the steward calls the god's. Ask the steward. Ask him, while"
     + " you are there, whether his mother is comfortable.",
   aside: "Senet did not stop weaving while she spoke. The cloth got noticeably tighter.",
-  confession: "Forty cubits of my best linen he buried, and never paid. I worked out what that"
-    + " comes to in land, and I remembered exactly that much.",
+  confession: "Forty cubits of my best linen he buried, and I never saw a copper. I worked out"
+    + " what that comes to in land, and I remembered exactly that much.",
   outrage: "Find one false thread in anything that I ever made. Go on. I will wait.",
   consent: "When cloth shrinks, it shrinks all over. Otherwise it tears. Very well.",
   refusal: "I have given enough on credit in this village. Most of it is buried.",
+}
+
+const senet_at_peace = Family {
+  ..senet,
+  about: "She keeps two sisters and a loom. She and Userhat have laid his mother's shroud to rest,"
+    + " and are at a loss for small talk.",
+  confession: "I was still sore about the shroud. I worked out what forty cubits of linen comes to"
+    + " in land, and I remembered exactly that much.",
+  refusal: "I cut my cloth for people whose measure I trust. I have not finished taking yours.",
 }
 
 const userhat = Family {
@@ -83,6 +128,12 @@ const userhat = Family {
   refusal: "Temple land cannot be given away on the word of someone with a piece of string.",
 }
 
+const userhat_at_peace = Family {
+  ..userhat,
+  about: "He farms for the crocodile god, and for nine relations. Now that he and Kawit have"
+    + " settled the matter of the ditch, he sleeps indoors.",
+}
+
 const kawit = Family {
   trade: "the brewer",
   about: "She has five children and a debt. The drowned ferryman was her brother, and she has not"
@@ -96,6 +147,15 @@ const kawit = Family {
   outrage: "I water the beer, and everyone knows it. I have never watered the truth.",
   consent: "Not for her. For his boy. He has my brother's ears, poor thing.",
   refusal: "That woman has had enough from my family.",
+}
+
+const kawit_at_peace = Family {
+  ..kawit,
+  about: "She has five children and a debt. The drowned ferryman was her brother. She and his"
+    + " widow are speaking again, and have a lot to catch up on.",
+  consent: "For Merit, then, and for his boy. He has my brother's ears, poor thing.",
+  refusal: "I wish Merit well, and I mean it. But I have five children, and it's you who are"
+    + " asking.",
 }
 
 // Merit is never the liar, so she has no confession, and she never refuses to share.

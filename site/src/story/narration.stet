@@ -3,7 +3,7 @@ import ../rules/finds { Find }
 import ../rules/game { Entry, Event, Game, Morning, last_morning }
 import ../rules/land { Boundary, Household, Side, bank_edge }
 import ../rules/quarrel { Story }
-import ./families { family }
+import ./families { family, family_after }
 import ./quarrels { gossip, telling }
 import ./relics
 import ./specimens { label }
@@ -24,7 +24,8 @@ const dawns: [Text; last_morning] = [
   "The river fell a full cubit in the night. The next village has finished sowing, and has come to"
     + " watch.",
   "The high ground rings underfoot. Even the riverside has only today before it crusts.",
-  "My ink dries on the brush. The mud has said all that it's going to, and the rest is up to you.",
+  "My ink dries on the brush. The mud has said all that it will without a spade, and the rest is"
+    + " up to you.",
   "Nobody sent breakfast.",
   "The scribe's boat is in sight. Any field that lacks a stake tonight will grow nothing this"
     + " year.",
@@ -33,13 +34,15 @@ const dawns: [Text; last_morning] = [
 // Something that a household said to the surveyor.
 pub data Speech { speaker: Household, words: Text }
 
-pub fn speeches(event: Event) -> List<Speech> {
-  match event {
-    :heard(speaker) => [Speech { speaker, words: family(speaker).testimony }]
-    :confessed(speaker) => [Speech { speaker, words: family(speaker).confession }]
-    :insulted(speaker) => [Speech { speaker, words: family(speaker).outrage }]
-    :agreed(speaker) => [Speech { speaker, words: family(speaker).consent }]
-    :declined(speaker) => [Speech { speaker, words: family(speaker).refusal }]
+// What was said in one of the daybook's entries, as things stood at the time.
+pub fn speeches(game: Game, index: Int) -> List<Speech> {
+  earlier = game.daybook[..index]
+  match game.daybook[index].event {
+    :heard(speaker) => [Speech { speaker, words: family_after(earlier, speaker).testimony }]
+    :confessed(speaker) => [Speech { speaker, words: family_after(earlier, speaker).confession }]
+    :insulted(speaker) => [Speech { speaker, words: family_after(earlier, speaker).outrage }]
+    :agreed(speaker) => [Speech { speaker, words: family_after(earlier, speaker).consent }]
+    :declined(speaker) => [Speech { speaker, words: family_after(earlier, speaker).refusal }]
     :ruled(story, against) => answers_to_ruling(story, against)
     else => []
   }

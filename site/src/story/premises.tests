@@ -4,17 +4,22 @@
 import random { Rng }
 import ../rules/dice { roll }
 import ../rules/ending { ending, loss }
-import ../rules/game { Entry, Game, Move }
-import ../rules/land { Boundary, Dike, Household }
-import ../rules/plays { stakes, waits }
-import ./epilogue { farewell, fate, tale }
-import ./families { family }
+import ../rules/game { Game, Move }
+import ../rules/giving { gifts }
+import ../rules/harvest { sacks, sacks_needed }
+import ../rules/land { Boundary, Dike, Household, Side }
+import ../rules/plays { stakes, story_of, waits }
+import ../rules/shelf { plates }
+import ./captions { caption }
+import ./epilogue { aftermath, farewell, fate, tale }
+import ./families { family_after }
 import ./narration { remark, speeches }
-import ./specimens { field_note }
+import ./quarrels { gossip }
 
 const topics = [
   " sow", " seed", " tree", " stake", " lines", " told", " said", " lied", " proof", " prove",
-  " look",
+  " look", " spoken", " speaking", " forgiven", " peace", " embittered", " paid", " pays", " owed",
+  " enough",
 ]
 
 // These are true however the game goes.
@@ -32,10 +37,16 @@ const timeless = [
   "has told the bees",
   "not one tree on the bank",
   "unless your stakes say so",
+  "paid well over a fair share",
+  "a bad enough night",
 ]
 
 // The rest, each with whether it's true of the game just now.
 fn premises(game: Game) -> List<(Str, Bool)> {
+  premises_of_land(game) + premises_of_quarrels(game) + premises_of_harvest(game)
+}
+
+fn premises_of_land(game: Game) -> List<(Str, Bool)> {
   (village, survey) = (game.village, game.survey)
   [
     ("there is a tree standing in it", game.knows_of_loss()),
@@ -51,6 +62,64 @@ fn premises(game: Game) -> List<(Str, Bool)> {
   ]
 }
 
+fn premises_of_quarrels(game: Game) -> List<(Str, Bool)> {
+  [hedge, path, flax, ditch, channel] =
+    Boundary.all.map(boundary => game.standing(boundary)) else panic("there are five")
+  latest = if game.daybook.last()?.event is some(:ruled(story, _)) {
+    game.standing(story.boundary)
+  } else {
+    :open
+  }
+
+  [
+    ("has not forgiven", hedge != :at_peace),
+    ("on good terms with Nakht", hedge == :at_peace),
+    ("go on staring", hedge == :open),
+    ("past her linen every day", path != :at_peace),
+    ("a quiet year", path != :at_peace),
+    ("come out and talk", path == :at_peace),
+    ("rehearsing a second proposal", path != :embittered),
+    ("asks after it by name", flax != :at_peace),
+    ("I never saw a copper", flax != :at_peace),
+    ("given enough on credit", flax != :at_peace),
+    ("shroud to rest", flax == :at_peace),
+    ("believes that Kawit opens", ditch != :at_peace),
+    ("sleeps indoors", ditch == :at_peace),
+    ("has not spoken", channel != :at_peace),
+    ("Not for her", channel != :at_peace),
+    ("That woman has had enough", channel != :at_peace),
+    ("are speaking again", channel == :at_peace),
+    ("For Merit, then", channel == :at_peace),
+    ("I wish Merit well", channel == :at_peace),
+    ("and is at peace with", latest == :at_peace),
+    ("are embittered", latest == :embittered),
+    ("arked as paid", story_of(game.seed, :flax) == :purse),
+    ("Userhat has paid", story_of(game.seed, :flax) == :purse and flax == :at_peace),
+    ("Senet was never paid", story_of(game.seed, :flax) == :purse and flax == :embittered),
+  ]
+}
+
+fn premises_of_harvest(game: Game) -> List<(Str, Bool)> {
+  (merit, senet) = (surplus(game, :merit), surplus(game, :senet))
+  [
+    ("brings in enough", merit.0 >= 0),
+    ("is fed from another's bin", merit.0 < 0 and merit.1 >= 0),
+    ("sells the ferry", merit.1 < 0),
+    ("she had help with it", merit.1 > merit.0),
+    ("has just enough left", merit.0 > 0 and merit.1 == 0),
+    ("has enough put by", senet.1 > 0 or senet.0 == 0),
+    ("counts out exactly enough", senet.0 > 0 and senet.1 == 0),
+    ("has enough, thanks to a gift", senet.0 < 0 and senet.1 >= 0),
+  ]
+}
+
+// The sacks that a household has above its need, before the giving and after.
+fn surplus(game: Game, who: Household) -> (Int, Int) {
+  grown = sacks(game, who) - sacks_needed(game, who)
+  got = gifts(game).filter(gift => gift.taker == who).sum(gift => gift.sacks)
+  (grown, grown + got - gifts(game).filter(gift => gift.giver == who).sum(gift => gift.sacks))
+}
+
 // How many knots toward the river each of these boundaries' stakes is from its old line.
 fn drifts(game: Game, boundaries: [Boundary]) -> List<Int> {
   boundaries.flat_map(boundary => Dike.all.filter_map(dike => {
@@ -64,6 +133,10 @@ fn any_moves(edit rng: Rng, game: Game) -> List<Move> {
   var others = waits(4) + [Move.work(:sound_river)]
   for _ in 0..2 {
     others += Boundary.all.map(boundary => Move.work(:measure(boundary)))
+    for boundary in Boundary.all {
+      others += [:work(:dig(boundary)), :work(:rule(boundary, Side.all[rng.below(2)]))]
+    }
+
     for who in Household.all {
       others += [:work(:hear(who)), :work(:challenge(who)), :work(:ask_to_share(who))]
     }
@@ -90,19 +163,19 @@ fn any_moves(edit rng: Rng, game: Game) -> List<Move> {
   moves
 }
 
-fn written(game: Game, entry: Entry) -> Text {
-  "{speeches(entry.event).map(said => said.words).join(" ")} {remark(game, entry)}"
+fn written(game: Game, index: Int) -> Text {
+  "{speeches(game, index).map(said => said.words).join(" ")} {remark(game, game.daybook[index])}"
 }
 
 // The daybook's newest entry or else the ending, and whatever can be read at any time.
 fn passages(game: Game) -> List<Text> {
-  var texts = game.finds().map(find => field_note(find.specimen))
-  texts += Household.all.map(who => family(who).about)
-  if not game.is_over {
-    return texts + [written(game, game.daybook[game.daybook.size - 1])]
-  }
+  var texts = plates(game).map(plate => caption(plate).note)
+  texts += Household.all.map(who => family_after(game.daybook, who).about)
+  texts += Boundary.all.map(boundary => gossip(boundary).about)
+  if not game.is_over { return texts + [written(game, game.daybook.size - 1)] }
 
   texts += Household.all.map(who => fate(game, who))
+  texts += Boundary.all.map(boundary => aftermath(game, boundary))
   texts + [tale(game, ending(game.village, game.survey)), farewell(game)]
 }
 
@@ -126,14 +199,14 @@ fn Reading.look_over(edit self, game: Game) {
 }
 
 test "what's said is true when it's said, and the daybook keeps it unchanged" {
-  set_time_limit(120s)
+  set_time_limit(300s)
   var reading = Reading {}
   for seed in 1..=1500 {
     var rng = random.new(seed), game = Game(seed), daybook = List<Text>()
     var moves = any_moves(edit rng, game).reversed()
     while not game.is_over {
-      if game.daybook.get(daybook.size) is some(entry) {
-        daybook.push(written(game, entry))
+      if game.daybook.size > daybook.size {
+        daybook.push(written(game, daybook.size))
         reading.look_over(game)
       }
 
@@ -141,7 +214,7 @@ test "what's said is true when it's said, and the daybook keeps it unchanged" {
     }
 
     reading.look_over(game)
-    expect game.daybook.map(entry => written(game, entry)) == daybook
+    expect List.filled_by(game.daybook.size, index => written(game, index)) == daybook
   }
 
   expect reading.unlisted == Set<Text>()

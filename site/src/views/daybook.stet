@@ -22,7 +22,7 @@ pub view Daybook() {
   <div class="daybook" tabindex="0" follow={@game.daybook.size}>
     for index, entry in @game.daybook key index {
       if entry.event == :dawned { <h3>"Morning {entry.morning}"</h3> }
-      for said in speeches(entry.event) key said.speaker {
+      for said in speeches(@game, index) key said.speaker {
         <p><b>"{said.speaker.title}: "</b>"“{said.words}”"</p>
       }
       <p><i>{remark(@game, entry)}</i></p>

@@ -5,7 +5,7 @@ import ../desk
 import ../rules/land { Household }
 import ../rules/trust { reasons, trust, willing_trust }
 import ../season
-import ../story/families { family }
+import ../story/families { family, family_after }
 import ../story/narration { beds, speeches }
 import ./task_button { TaskButton }
 
@@ -30,14 +30,14 @@ pub view Hearing() {
 
 view Visit(household: Household) {
   live game = season.now
-  live talk = @game.daybook.flat_map(entry => speeches(entry.event))
+  live talk = List.filled_by(@game.daybook.size, index => speeches(@game, index)).flatten()
 
   <article class="visit">
     <header>
       <h3>"{household.title}, {family(household).trade}"</h3>
       <TrustCard household={household}/>
     </header>
-    <p class="muted">{family(household).about}</p>
+    <p class="muted">{family_after(@game.daybook, household).about}</p>
     if @talk.last_where(said => said.speaker == household) is some(said) {
       <blockquote role="status" style.border-color={look(household).color}>
         "“{said.words}”"
