@@ -51,7 +51,7 @@ main {
 
 @media (width < 800px) {
   main {
-    grid-template: "title" "calendar" "map" "desk" "plates" / minmax(0, 1fr);
+    grid-template: "title" "calendar" "map" "plates" "desk" / minmax(0, 1fr);
     padding-inline: 0.7rem;
   }
 

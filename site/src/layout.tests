@@ -2,7 +2,7 @@ import test_tabs { BrowserTab, css, open_tab, role }
 import ./playing { hear, pass_mornings, resume_after, stake, take_up_quarrel }
 import ./rules/game { Move }
 import ./rules/land { Boundary }
-import ./rules/plays { four_a_morning, old_knots, stake_and_rule, waits }
+import ./rules/plays { every_dig, four_a_morning, old_knots, stake_and_rule, waits }
 
 with test_tabs
 
@@ -64,4 +64,16 @@ test "the whole ledger shows beside a quarrel with a warning and speeches, and a
   tab.click("Seal the survey")
   tab.click("Go to the harvest")
   expect_whole_ledger(tab)
+}
+
+test "on a phone, the newest plate is on the first screen, just below the map" {
+  set_time_limit(120s)
+  tab = resume_after(every_dig())
+  tab.set_reduced_motion(true)
+  tab.resize(390, 844)
+  top = tab.bounding_box(css("body")).y
+  (map, plate) = (tab.bounding_box(css("#map")), tab.bounding_box("Plate XVI: Healer's flask"))
+  expect 0.0 < plate.y - (map.y + map.height) < 90.0
+  expect plate.y + plate.height - top <= 844.0 and plate.x + plate.width <= 390.0
+  expect not tab.overflows_horizontally(css("html"))
 }

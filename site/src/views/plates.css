@@ -64,3 +64,23 @@ h3 { font-size: 1.9rem; font-weight: 400; color: var(--ochre) }
 @media (width < 1100px) {
   .shelf { grid-template-columns: none; grid-auto-flow: column; grid-auto-columns: 9.5rem }
 }
+
+/* Here the shelf is between the map and the desk, so it lies low, to keep the rope's sliders near
+   the map. */
+@media (width < 800px) {
+  .shelf { grid-auto-columns: 10.5rem }
+
+  .thumbnail {
+    grid-template-columns: 3.6rem minmax(0, 1fr);
+    gap: 0.3rem;
+    place-items: center start;
+    padding: 0.5rem;
+    font-size: 0.9rem;
+    text-align: left;
+  }
+
+  .thumbnail b { padding-top: 1.1rem }
+  .thumbnail i { display: none }
+  .numeral { left: 4.4rem }
+  .blank { padding: 0.5rem; font-size: 0.85rem; align-content: center }
+}

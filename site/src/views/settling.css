@@ -35,3 +35,7 @@ blockquote { margin: 0; padding-left: 0.7rem; border-left: 4px solid; color: var
 .digging { display: flex; align-items: center; gap: 0.7rem; font-size: 0.93rem }
 .digging > :global(button) { flex: none; width: 4.5rem }
 .digging strong { color: var(--ochre) }
+
+@media (width < 1100px) {
+  .quarrels small { font-size: 0.78rem }
+}
