@@ -33,6 +33,8 @@ view Choices() {
     <dd>"one sign to test a memory, or two to prove a line to both neighbors."</dd>
     <dt>"Stake"</dt>
     <dd>"both ends of all five boundaries. Nobody can sow until their plot is closed."</dd>
+    <dt>"Settle"</dt>
+    <dd>"old quarrels, and neighbors at peace will feed the hungry."</dd>
   </dl>
 }
 
@@ -62,6 +64,28 @@ pub view HowToPlay(on.close) {
         "grows when you listen, prove lines and give people what they expect. They expect what"
         " they remember, until you prove otherwise or they agree to less. Calling an honest"
         " neighbor a liar costs dearly."
+      </p>
+      <p>
+        <b>"Quarrels "</b>
+        "lie along all five boundaries, and in each, one neighbor is in the wrong. That has nothing"
+        " to do with who the liar is."
+      </p>
+      <p>
+        <b>"Dig "</b>
+        "along a proved line, once, and read the new plate with care. Any plot beside that line"
+        " that's already sown must be sown again that morning."
+      </p>
+      <p>
+        <b>"Rule "</b>
+        "against one neighbor when you've heard both, whether or not you've dug. It can't be undone."
+        " The one that you rule for gains 10 trust. If you're right, the other loses 15, and they're"
+        " at peace. If you're wrong, the other loses 25, and they're embittered."
+      </p>
+      <p>
+        <b>"Gifts "</b>
+        "come after the harvest, so forecasts leave them out. From Merit up to Ipuy, whoever is"
+        " below their true need takes the nearest spare sacks, across any unbroken run of"
+        " boundaries at peace. Who's fed goes by the sacks after giving."
       </p>
       <button on.click={on.close()}>"Back to the mud"</button>
     </div>

@@ -75,3 +75,9 @@ test "the warning names both plots, even one that was sown this morning" {
       + " 96% damp)."
   )
 }
+
+test "the rules explain the quarrels" {
+  tab = start()
+  tab.click("How to play")
+  expect tab.texts(css(".help p b"))[4..] == ["Quarrels", "Dig", "Rule", "Gifts"]
+}
