@@ -24,6 +24,11 @@ pub fn Plate.edge(self) -> Edge {
 
 // A plate's numeral is its place in this list. It follows the daybook, so it grows only at its end.
 pub fn plates(game: Game) -> List<Plate> {
+  // Nothing is drawn that hasn't been dug up.
+  claim every plate in result {
+    if plate is :relic(story, _) { game.has_happened(:dug(story)) }
+  }
+
   finds = game.finds()
   game.daybook.flat_map(entry => match entry.event {
     :dawned =>
