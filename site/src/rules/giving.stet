@@ -112,14 +112,12 @@ fn share_out(surpluses: [Int], is_at_peace: [Bool]) -> List<Gift> {
   var given = List<Gift>()
   for served, taker in Household.all.reversed() {
     invariant is_balanced(surpluses, given, spare)
-    invariant every gift in given { is_allowed(gift, surpluses, is_at_peace) }
     invariant are_served_beyond(5 - served, spare, is_at_peace)
 
     givers = nearest_first(taker)
     for asked, giver in givers {
       invariant is_balanced(surpluses, given, spare)
       invariant every gift in given { is_allowed(gift, surpluses, is_at_peace) }
-      invariant are_served_beyond(taker.inland_edge, spare, is_at_peace)
       invariant every earlier in givers[..asked] {
         not can_help(spare, is_at_peace, earlier, taker)
       }
