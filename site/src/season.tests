@@ -1,5 +1,5 @@
 import test_tabs { BrowserTab, css, open_tab, role }
-import ./playing { buttons, hear, ledger, pass_mornings, start }
+import ./playing { buttons, hear, ledger, pass_mornings, rule, start }
 
 with test_tabs
 
@@ -23,6 +23,26 @@ test "an old save comes back in its own village, with every move's effect" {
   expect ledger(tab, "Harvest")[5] == "70 / 43"
   tab.click("Nebet's daybook")
   expect tab.has_text(css(".daybook"), "Senet will accept 2 beds less.")
+}
+
+test "a saved dig and ruling come back, and forged ones are ignored" {
+  tab = open_tab("/")
+  (dig, ruling) = (`{"work":{"dig":"hedge"}}`, `{"work":{"rule":["hedge","riverward"]}}`)
+  moves: List<Text> = [
+    dig,
+    ruling.replace("riverward", "inland"),
+    `{"work":{"hear":"ipuy"}},{"work":{"hear":"nakht"}}`,
+    ruling,
+    ruling.replace("riverward", "inland"),
+    `"wait","wait","wait",{"work":{"measure":"hedge"}}`,
+    dig,
+    dig,
+  ]
+
+  tab.store(:local, "season", `{"seed":1,"has_begun":true,"moves":[` + moves.join(",") + `]}`)
+  tab.reload()
+  expect tab.is_visible("6 of 16") and tab.is_visible("2 tasks left")
+  expect ledger(tab, "Trust")[4..] == ["35", "70"]
 }
 
 fn save_of(tab: BrowserTab) -> Text { tab.stored(:local, "season") else panic("nothing was saved") }
@@ -111,4 +131,14 @@ test "play goes on while the browser's storage is full, and is saved once there'
   pass_mornings(tab, 1)
   tab.reload()
   expect tab.is_visible("Morning 4 of 12")
+}
+
+test "a tab that hasn't heard of a ruling can't make the opposite one" {
+  tab = start()
+  for name in ["Ipuy", "Nakht"] { hear(tab, name) }
+  open = save_of(tab)
+  rule(tab, "thorn hedge", "Nakht")
+  fall_behind(tab, open, save_of(tab))
+  rule(tab, "thorn hedge", "Ipuy")
+  expect tab.is_visible("1 task left") and tab.texts(css(".quarrel header span")) == ["embittered"]
 }

@@ -76,6 +76,17 @@ test "the warning names both plots, even one that was sown this morning" {
   )
 }
 
+test "a double click digs, and doesn't go on to rule" {
+  set_time_limit(120s)
+  tab = start()
+  for name in ["Ipuy", "Nakht"] { hear(tab, name) }
+  pass_mornings(tab, 3)
+  measure(tab, "thorn hedge")
+  take_up_quarrel(tab, "thorn hedge")
+  tab.double_click("Dig along the thorn hedge")
+  expect tab.is_visible("2 tasks left") and tab.texts(css(".quarrel header span")) == ["open"]
+}
+
 test "the rules explain the quarrels" {
   tab = start()
   tab.click("How to play")
