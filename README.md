@@ -28,7 +28,7 @@ The ledger shows a household's need as "?" until it's heard, and then as its own
 96". That's 2.4 sacks for each bed that it expects, before any that it agreed to give up. The true
 need shows once each of its boundaries is proved (and, for Merit, the loss is known), or the season
 is over. A harvest is marked short only if it's below the need shown, but the true need decides
-who's fed.
+who's fed, after any gifts.
 
 Seal the survey when all ten stakes are in, and you get one of eight endings. The game is saved in
 the browser. **New flood** starts any of 9,999 villages by its number.
@@ -48,14 +48,15 @@ object, which becomes the next plate when it's dug up, so a flood has sixteen pl
 | Right | +10 | -15 | At peace |
 | Wrong | +10 | -25 | Embittered |
 
-Those points count when you ask for beds, but an agreement that's been made stands.
+Those points count when you ask for beds, but an agreement that's been made stands. Trust
+doesn't sway Merit, who always agrees, or the liar, who agrees only once caught.
 
 When the season is over, sacks can cross any unbroken run of boundaries that are at peace. From
 Merit up to Ipuy, each household that's below its true need, with a plot or without, takes what it
 lacks from those that it can reach. The nearest gives first, and of two equally near, the one toward
 the desert. A giver parts only with sacks above its own true need. Who's fed and who's marked short
 then go by the sacks after giving. Forecasts leave gifts out, and gifts never change which ending
-you get.
+you get. In the final ledger, "62 + 19 = 81 / 81" is a household that grew 62, got 19 and needs 81.
 
 ## The rules that it keeps
 
@@ -73,8 +74,11 @@ tested.
 | The land adds up | Plots and unclaimed ground equal the land there is, which never changes. Stakes stay in order, with at least five knots for each plot. A new stake is accepted exactly when the season is on, a task is left and there's that room. Each knot that a stake is off its old line hands one bed to a neighbor | The formula for an area, and the forecast for ground that isn't staked |
 | Someone honest must get less | Wherever the stakes go, a household other than the liar's has less than it had. The lost strip was all Merit's | The reckoning that names the losers |
 | The ending follows from the stakes | A stake stays where it was last driven. Each ending comes exactly when the table below says. Fair shares are at least two beds each, and add up to the loss | How the rest of the loss is shared out, and which words go with which ending. Every ending is reached in every flood, but for "The Price of a Story" in 522 of them |
-| The words are true of the game as played | | In 1,500 shuffled seasons, that each sentence about sowing, stakes, proof, the tree or who said what is true when it's shown, and that no entry in the daybook changes afterward. The test finds those sentences by their words, and the rest have only been read |
-| The soil dries | Every field is drier each morning than the last. A plot yields four sacks a bed, times the damp at sowing, and a household with no plot harvests nothing | Which morning a plot counts as sown, and who counts as fed |
+| What's dug up never lies | A dig and a ruling both go by the one story that the seed gives that boundary. A dig is accepted exactly when the season is on, a task is left and the line is proved and undug, and a ruling likewise when both are heard and the quarrel is open. A ruling against the one in the wrong makes peace, the other embitters, and nothing else changes how a quarrel stands | That each story has its own drawing and note, that either neighbor is in the wrong about as often, that each flood keeps its stories, and the points of trust. That a note leaves no doubt has only been read |
+| A quarrel keeps its secret | Only a quarrel's own dig or ruling puts its story in the daybook. No object is among the plates unless it's been dug up. Whether a dig or a ruling is accepted doesn't depend on who's in the wrong | That no sentence, and nothing in the Quarrels tab, goes with just one story before then. The function that picks the story is private to rules/game.stet, so the views have only the daybook to go by |
+| Giving does no harm | The sacks after giving add up to the sacks grown. No gift crosses a boundary that isn't at peace, or comes before the season is over. No giver is left short, nobody who's short loses a sack, and nobody gets more than they lack. Nobody stays short within reach of a spare sack | Who takes first and who gives first, against a model that carries one sack at a time, and what the ledger and the ending say of it |
+| The words are true of the game as played | | In 1,500 shuffled seasons, that each sentence about sowing, stakes, proof, the tree, a grudge, having enough or who said what is true when it's shown, and that no entry in the daybook changes afterward. The test finds those sentences by their words, and the rest have only been read |
+| The soil dries | Every field is drier each morning than the last. A plot yields four sacks a bed, times the damp at sowing, and a household with no plot harvests nothing | Which morning a plot counts as sown, also after a dig, and who counts as fed |
 | Time is short | There are twelve mornings of four tasks, and only waiting turns the calendar. A refused move changes nothing, and nor does any move once the season is over. The page asks before it seals, or waits on what it shows as the last morning | Which other tasks are refused, that a double click counts once, and that a tab changes only the game that it shows |
 
 The ending is the first of these that fits. A tie goes to the household nearest the desert.
@@ -94,8 +98,9 @@ The ending is the first of these that fits. A tie goes to the household nearest 
 
 It's also proved that nothing panics in growing a village, in replaying any moves, even forged ones,
 or in working out the unclaimed ground, trust, a harvest, the honest losers or the ending. That the
-story and the views don't panic is only tested. A seed's range is checked at run time, as it's typed
-or read from a save. The proof about asking rests on Stet's experimental model of a page.
+giving, the plates, the story and the views don't panic is only tested. A seed's range is checked at
+run time, as it's typed or read from a save. The proof about asking rests on Stet's experimental
+model of a page.
 
 Trust is proved to stay between 0 and 100, but how it's earned is only tested. So is the game's
 balance: a careful scripted player feeds all six households and wins their trust in every flood. It
@@ -112,6 +117,9 @@ stakes the lines that share the loss, but in floods 4864 and 9940 Nakht needs on
 - Two knots at each dike is enough for a lie to take root, though the lie is five or six. By the
   river there may be room for no more.
 - Moving a stake costs a task and a little trust, and both neighbors have to sow again.
+- Whoever is in the wrong in a quarrel is so by mistake, so there's still just one liar.
+- A line can still be dug after its ruling. A quarrel that's left open keeps its secret even in the
+  ending, so the flood can be played again.
 - A save is a seed and a list of moves. Changing how a seed grows into a village would change saved
   games, so rules/floods.tests pins every flood.
 
@@ -124,4 +132,5 @@ It uses Stet's look, data table, dialogs, tabs, popover, tooltips and icons. It 
 extra/zoomable, because a drag on the map has to move the rope and the map always fits the width;
 toasts, because Nebet's remarks should stay until they've been read; and shortcuts, because a stray
 key shouldn't spend a task. The page is always light, since it's meant to be papyrus. In a window of
-1100 by 720 or more the whole ledger stays in view, and what's above it scrolls if it has to.
+1100 by 720 or more the whole ledger stays in view, and what's above it scrolls if it has to, as the
+ending usually does. On a phone, the plates are a low strip just below the map.
