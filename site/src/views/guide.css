@@ -44,9 +44,9 @@ dt { font-weight: 700; color: var(--ochre); text-align: right }
 .key-cord { height: 6px; background: #e9c887; border-block: 2px solid var(--ink) }
 
 @media (width >= 1100px) and (height < 900px) {
-  .prologue { gap: 0.5rem; padding: 0.6rem 1rem; line-height: 1.2; --portrait: 2.8rem }
+  .prologue { gap: 0.35rem; padding: 0.6rem 1rem; line-height: 1.2; --portrait: 2.8rem }
   .prologue button { padding-block: 0.4rem }
-  .prologue dl { gap: 0.3rem 0.8rem; padding-block: 0.5rem }
+  .prologue dl { gap: 0.2rem 0.6rem; padding-block: 0.4rem }
   .prologue dt, .prologue dd { font-size: 0.93rem }
   .opening { font-size: 1.1rem }
 }

@@ -57,7 +57,8 @@ pub view HowToPlay(on.close) {
         <b>"Need "</b>
         "is “?” until you hear a household. Then it's marked “says”, since you have only their own"
         " word for it. The true need shows once you've proved every edge of their old field, or"
-        " the season is over. A harvest below the need that's shown is bold and red."
+        " the season is over. A harvest that's below the need shown, after any gifts, is bold and"
+        " red."
       </p>
       <p>
         <b>"Trust "</b>
