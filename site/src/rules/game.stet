@@ -97,6 +97,10 @@ pub fn Game.new(seed: Seed) -> Game {
     every dike: Dike { result.survey.stake(boundary, dike) is none }
   }
 
+  claim every boundary: Boundary {
+    result.standing(boundary) == :open and not result.has_dug(boundary)
+  }
+
   village = Village(seed)
   Game { seed, survey: Survey(village.bank), all_finds: season(seed, village), village }
 }
