@@ -55,8 +55,32 @@ When the season is over, sacks can cross any unbroken run of boundaries that are
 Merit up to Ipuy, each household that's below its true need, with a plot or without, takes what it
 lacks from those that it can reach. The nearest gives first, and of two equally near, the one toward
 the desert. A giver parts only with sacks above its own true need. Who's fed and who's marked short
-then go by the sacks after giving. Forecasts leave gifts out, and gifts never change which ending
-you get. In the final ledger, "62 + 19 = 81 / 81" is a household that grew 62, got 19 and needs 81.
+then go by the sacks after giving. The ledger's forecasts leave gifts out, and gifts never change
+which ending you get. In the final ledger, "62 + 19 = 81 / 81" is a household that grew 62, got 19
+and needs 81.
+
+## The outlook
+
+"Seal the survey" and "End the season" both ask first, and the question has an outlook. It counts
+the sacks that would cross boundaries at peace, given in the harvest's order, and a household with
+no plot grows nothing. Opening it and answering "Not yet" costs nothing and changes nothing.
+
+    Likely to go short: Userhat by 15 sacks.
+    Likely to be fed by neighbors: Merit.
+
+The first sentence names all who'd be short after the giving, helped or not, or else says "Nobody
+looks likely to go short." Exactly enough isn't short. The second names those who'd have enough only
+thanks to gifts, if there are any. Names run from Merit up to Ipuy.
+
+The question is free, so it mustn't give away a need that the ledger holds back. It goes by the
+needs that the ledger shows, and says where those may not be the true ones:
+
+| The ledger shows | The outlook |
+|-|-|
+| The true need | Uses it. With all six known, the outlook is just what the harvest will be |
+| "says 96" | Uses that, for giving and for taking, and lists the household as taken at its word |
+| "?", with a plot | Can't judge the household, and lists it as left out |
+| "?", with no plot | Names it as short "by an unknown amount". It grows nothing, and nobody who's unheard is at peace with a neighbor |
 
 ## The rules that it keeps
 
