@@ -34,7 +34,13 @@ pub fn gifts(game: Game) -> List<Gift> {
   }
 
   if not game.is_over { return [] }
-  surpluses = Household.all.map(who => surplus(game, who))
+  gifts_from(game, Household.all.map(who => surplus(game, who)))
+}
+
+// The gifts that these surpluses would make, as the quarrels stand now.
+pub fn gifts_from(game: Game, surpluses: [Int]) -> List<Gift> {
+  proved require surpluses.size == 6
+
   share_out(surpluses, Boundary.all.map(boundary => game.standing(boundary) == :at_peace))
 }
 
@@ -77,7 +83,7 @@ pub proof fn giving_does_no_harm(game: Game, who: Household, other: Household) {
 }
 
 // What these gifts bring a household. It's negative for a giver.
-fn received(given: [Gift], household: Household) -> Int {
+pub fn received(given: [Gift], household: Household) -> Int {
   claim result == net_gain(given, household)
 
   given.sum(gift => {

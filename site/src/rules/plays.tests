@@ -75,3 +75,11 @@ pub fn stake_and_rule(
   work += hearings(Household.all) + rightly.map(boundary => ruling(boundary))
   four_a_morning(work + wrongly.map(boundary => ruling(boundary, is_right: false)))
 }
+
+// Drives the stakes, hears everyone and proves every line, so that all six needs are known. That
+// leaves three tasks on the ninth morning.
+pub fn stake_and_prove(knots: [(Int, Int)]) -> List<Move> {
+  moves = stake_and_rule(knots, [])
+  proofs = four_a_morning(Boundary.all.map(boundary => Move.work(:measure(boundary))))
+  moves + waits(7 - moves.count(move => move == :wait)) + proofs
+}
