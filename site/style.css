@@ -66,6 +66,9 @@ button:where(:not(.primary, .plain, .ghost, .link, .danger, [role=tab], th *)) {
   &:hover:enabled { background: #f6e2ae }
 }
 
+/* Each sentence of the question before sealing stands apart. */
+dialog.confirm p { white-space: pre-line }
+
 @media (prefers-reduced-motion: reduce) {
   * { animation: none !important; transition: none !important }
 }

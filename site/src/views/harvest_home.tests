@@ -77,7 +77,11 @@ test "the last morning warns of unstaked fields, which then grow nothing" {
   stake(tab, "thorn hedge", 13, 10)
   pass_mornings(tab, 11)
   tab.click("End the season")
-  expect tab.is_visible("With no plot, 5 households will harvest nothing.")
+  expect tab.texts(css("dialog p")) == [
+    "With no plot, 5 households will harvest nothing. Likely to go short: Merit by an unknown"
+      + " amount, Kawit by an unknown amount, Userhat by an unknown amount, Senet by an unknown"
+      + " amount, Nakht by an unknown amount. Left out, since you haven't heard what they need: Ipuy.",
+  ]
   tab.click("Not yet")
   expect tab.is_visible("Morning 12 of 12")
   tab.click("End the season")

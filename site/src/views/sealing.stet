@@ -2,13 +2,14 @@
 import widgets/dialog
 import ../rules/land { Household }
 import ../season
+import ../story/outlook { outlook }
 
 pub action seal_survey() {
   skip if running
 
   game = season.now
   landless = Household.all.count(household => not game.survey.has_plot(household))
-  detail: Text = if landless > 0 {
+  warning: Text = if landless > 0 {
     "With no plot, {landless.with_noun("household", "households")} will harvest nothing."
   } else {
     "No stake can be moved afterward."
@@ -16,7 +17,7 @@ pub action seal_survey() {
 
   is_agreed = await dialog.confirm(
     "Hand the survey to the scribe?",
-    detail: detail,
+    detail: ([warning] + outlook(game)).join("\n\n"),
     accept: "Go to the harvest",
     decline: "Not yet",
   )

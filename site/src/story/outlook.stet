@@ -1,0 +1,37 @@
+// The outlook, in the words that come before the survey is handed over.
+import ../rules/game { Game }
+import ../rules/land { Household }
+import ../rules/need { shown_need }
+import ../rules/outlook { prospect }
+
+pub fn outlook(game: Game) -> List<Text> {
+  households = Household.all.reversed()
+  short = households.filter_map(who => shortfall(game, who))
+  var sentences: List<Text> = if short.is_empty() {
+    ["Nobody looks likely to go short."]
+  } else {
+    ["Likely to go short: {short.join(", ")}."]
+  }
+
+  fed = households.filter(who => prospect(game, who) == :fed_by_neighbors)
+  unproved = households.filter(who => shown_need(game, who) is :own_word(_))
+  unjudged = households.filter(who => prospect(game, who) == :cannot_tell)
+  for (heading, named) in [
+    ("Likely to be fed by neighbors", fed),
+    ("Taken at their word on what they need", unproved),
+    ("Left out, since you haven't heard what they need", unjudged),
+  ] {
+    if named.is_empty() { continue }
+    sentences.push("{heading}: {named.map(who => who.title).join(", ")}.")
+  }
+
+  sentences
+}
+
+fn shortfall(game: Game, household: Household) -> Text? {
+  match prospect(game, household) {
+    :short(lack) => "{household.title} by {lack.with_noun("sack", "sacks")}"
+    :short_by_unknown => "{household.title} by an unknown amount"
+    :has_enough | :fed_by_neighbors | :cannot_tell => none
+  }
+}

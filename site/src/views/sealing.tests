@@ -1,0 +1,145 @@
+import test_tabs { BrowserTab, css, role }
+import ../playing { dig, ledger, pass_mornings, resume_after, rule }
+import ../rules/land { Boundary, Household }
+import ../rules/plays {
+  four_a_morning, hearings, line_a_day, old_knots, ruling, stake_and_prove, stake_and_rule, waits,
+}
+
+with test_tabs
+
+const no_moving = "No stake can be moved afterward."
+const nobody_short = "Nobody looks likely to go short."
+
+// Opens the question, expects just these sentences in it, and answers "Not yet".
+fn expect_question(tab: BrowserTab, sentences: [Str], button: Str = "Seal the survey") {
+  tab.click(button)
+  expect tab.is_visible("Hand the survey to the scribe?")
+  expect tab.texts(css("dialog p")) == [sentences.join(" ")]
+  expect tab.texts(css("dialog button")) == ["Not yet", "Go to the harvest"]
+  tab.click("Not yet")
+}
+
+test "the question names who'll be short, and asking it again and again changes nothing" {
+  tab = resume_after(stake_and_prove(old_knots))
+  tab.click(role(:tab, "Daybook"))
+  (screen, saved) = (tab.screen(), tab.stored(:local, "season"))
+  for _ in 0..5 {
+    expect_question(tab, [no_moving, "Likely to go short: Merit by 19 sacks."])
+    expect (tab.screen(), tab.stored(:local, "season")) == (screen, saved)
+  }
+
+  expect tab.is_visible("Morning 9 of 12") and tab.is_visible("3 tasks left")
+}
+
+test "peace on the channel feeds Merit in the outlook, but not in the ledger" {
+  tab = resume_after(stake_and_prove(old_knots))
+  rule(tab, "old channel", "Merit")
+  expect_question(tab, [no_moving, nobody_short, "Likely to be fed by neighbors: Merit."])
+  expect tab.texts(css(".hungry")) == ["62 / 81"]
+}
+
+test "a wrong ruling on the channel feeds nobody" {
+  tab = resume_after(stake_and_prove(old_knots))
+  rule(tab, "old channel", "Kawit")
+  expect_question(tab, [no_moving, "Likely to go short: Merit by 19 sacks."])
+}
+
+test "the outlook follows rulings and a dig, and the harvest bears it out" {
+  set_time_limit(120s)
+  tab = resume_after(stake_and_prove([(10, 9), (21, 20), (39, 40), (44, 45), (56, 54)]))
+  expect_question(tab, [no_moving, "Likely to go short: Merit by 19 sacks, Userhat by 18 sacks."])
+  rule(tab, "temple ditch", "Kawit")
+  rule(tab, "old channel", "Merit")
+  expect_question(tab, [
+    no_moving,
+    "Likely to go short: Userhat by 15 sacks.",
+    "Likely to be fed by neighbors: Merit.",
+  ])
+
+  dig(tab, "old channel")
+  expect ledger(tab, "Harvest")[..2] == ["58 / 81", "73 / 60"]
+  expect_question(tab, [no_moving, "Likely to go short: Merit by 10 sacks, Userhat by 18 sacks."])
+  tab.click("Seal the survey")
+  tab.click("Go to the harvest")
+  expect tab.texts(css(".hungry")) == ["58 + 13 = 71 / 81", "39 / 57"]
+}
+
+test "all who are fed by neighbors are named, from Merit up" {
+  moves = stake_and_prove([(10, 9), (21, 20), (32, 29), (47, 48), (56, 54)])
+  tab = resume_after(moves + [ruling(:ditch), ruling(:channel)])
+  expect_question(tab, [no_moving, nobody_short, "Likely to be fed by neighbors: Merit, Kawit."])
+}
+
+test "exactly enough isn't short, but one sack less is" {
+  tab = resume_after(stake_and_prove([(10, 9), (17, 15), (23, 21), (36, 38), (48, 47)]))
+  expect ledger(tab, "Harvest")[3..5] == ["47 / 48", "52 / 52"]
+  expect_question(tab, [no_moving, "Likely to go short: Senet by 1 sack."])
+}
+
+test "at the season's end, a household with no plot is short of all that it needs" {
+  tab = resume_after(stake_and_prove(old_knots[..4]))
+  pass_mornings(tab, 3)
+  sentences = [
+    "With no plot, 2 households will harvest nothing.",
+    "Likely to go short: Merit by 81 sacks, Kawit by 60 sacks.",
+  ]
+  expect_question(tab, sentences, button: "End the season")
+}
+
+test "with peace all the way, even a household with no plot can be fed" {
+  rulings = Boundary.all.map(boundary => ruling(boundary))
+  tab = resume_after(
+    stake_and_prove(old_knots[..4]) + rulings[..3] + waits(1) + rulings[3..] + waits(2)
+  )
+
+  sentences = [
+    "With no plot, 2 households will harvest nothing.",
+    "Likely to go short: Kawit by 5 sacks.",
+    "Likely to be fed by neighbors: Merit.",
+  ]
+  expect_question(tab, sentences, button: "End the season")
+}
+
+test "the outlook says whose word it takes, and gives away no true need" {
+  tab = resume_after(stake_and_rule(old_knots, [:channel]))
+  expect ledger(tab, "Harvest")[..2] == ["62 / says 91", "98 / says 96"]
+  sentences = [
+    no_moving,
+    "Likely to go short: Merit by 27 sacks.",
+    "Taken at their word on what they need: Merit, Kawit, Userhat, Senet, Nakht, Ipuy.",
+  ]
+  expect_question(tab, sentences)
+}
+
+test "the outlook says whom it can't judge" {
+  tab = resume_after(line_a_day(old_knots) + hearings([:senet]))
+  sentences = [
+    no_moving,
+    nobody_short,
+    "Taken at their word on what they need: Senet.",
+    "Left out, since you haven't heard what they need: Merit, Kawit, Userhat, Nakht, Ipuy.",
+  ]
+  expect_question(tab, sentences)
+}
+
+test "the whole question can be read on a phone, with all six households named" {
+  set_time_limit(120s)
+
+  // This makes all five sentences: Ipuy feeds Nakht, Senet is unheard, and three have no plot.
+  mixed = line_a_day([(20, 20), (25, 25), (35, 35)])
+    + hearings([:ipuy, :nakht, :userhat])
+    + [ruling(:hedge)]
+    + waits(8)
+  tab = resume_after(each(waits(11), four_a_morning(hearings(Household.all)) + waits(10), mixed))
+  tab.set_reduced_motion(true)
+  tab.resize(390, 844)
+  tab.click("End the season")
+  expect Household.all.all(who => tab.has_text(css("dialog"), who.title))
+  frame = tab.bounding_box(css("dialog"))
+  expect frame.x >= 0.0 and frame.x + frame.width <= 390.0
+  expect frame.y >= 0.0 and frame.y + frame.height <= 844.0
+  expect not tab.overflows_horizontally(css("dialog"))
+  for box in tab.bounding_boxes(css("dialog *")) {
+    expect frame.y <= box.y and box.y + box.height <= frame.y + frame.height
+  }
+}
