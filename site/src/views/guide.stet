@@ -84,9 +84,14 @@ pub view HowToPlay(on.close) {
       </p>
       <p>
         <b>"Gifts "</b>
-        "come after the harvest, so forecasts leave them out. From Merit up to Ipuy, whoever is"
-        " below their true need takes the nearest spare sacks, across any unbroken run of"
-        " boundaries at peace. Who's fed goes by the sacks after giving."
+        "come after the harvest, so the ledger's forecasts leave them out. From Merit up to Ipuy,"
+        " whoever is below their true need takes the nearest spare sacks, across any unbroken run"
+        " of boundaries at peace. Who's fed goes by the sacks after giving."
+      </p>
+      <p>
+        <b>"Before sealing "</b>
+        "you're told who looks likely to go short after the gifts, going by the needs that the"
+        " ledger shows. It costs nothing to look and answer “Not yet”."
       </p>
       <button on.click={on.close()}>"Back to the mud"</button>
     </div>

@@ -143,3 +143,9 @@ test "the whole question can be read on a phone, with all six households named" 
     expect frame.y <= box.y and box.y + box.height <= frame.y + frame.height
   }
 }
+
+test "the rules explain the outlook" {
+  tab = resume_after([])
+  tab.click("How to play")
+  expect tab.has_text(css("dialog"), "who looks likely to go short after the gifts")
+}
