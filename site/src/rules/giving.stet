@@ -155,7 +155,7 @@ fn can_reach(is_at_peace: [Bool], one: Household, other: Household) -> Bool {
 // The rest is only for the claims.
 
 // Every boundary that has one of them on each side is at peace.
-spec fn is_peace_between(game: Game, one: Household, other: Household) -> Bool {
+pub spec fn is_peace_between(game: Game, one: Household, other: Household) -> Bool {
   every boundary: Boundary {
     (one.river_edge <= boundary.edge) == (other.river_edge <= boundary.edge)
       or game.standing(boundary) == :at_peace
@@ -163,7 +163,7 @@ spec fn is_peace_between(game: Game, one: Household, other: Household) -> Bool {
 }
 
 // What `received` works out, in numbers that can't overflow.
-spec fn net_gain(given: [Gift], who: Household) -> Int {
+pub spec fn net_gain(given: [Gift], who: Household) -> Int {
   given.sum(gift => if gift.taker == who {
     gift.sacks
   } else if gift.giver == who {

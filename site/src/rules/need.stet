@@ -51,7 +51,7 @@ pub proof fn needs_keep_secrets(one: Game, other: Game, who: Household) {
   claim looks_short(one, who) == looks_short(other, who)
 }
 
-spec fn is_played_alike(one: Game, other: Game) -> Bool {
+pub spec fn is_played_alike(one: Game, other: Game) -> Bool {
   one.morning == other.morning
     and identical(one.daybook, other.daybook)
     and identical(one.survey, other.survey)
@@ -61,7 +61,7 @@ spec fn is_played_alike(one: Game, other: Game) -> Bool {
 
 // The two agree on each memory that's been heard, each old line that's been proved or confessed,
 // and the old bank if it's been found.
-spec fn has_taught_alike(one: Game, other: Game) -> Bool {
+pub spec fn has_taught_alike(one: Game, other: Game) -> Bool {
   (here, there) = (one.village, other.village)
   (every who: Household {
     if one.has_happened(:heard(who)) {
