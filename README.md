@@ -101,6 +101,7 @@ tested.
 | What's dug up never lies | A dig and a ruling both go by the one story that the seed gives that boundary. A dig is accepted exactly when the season is on, a task is left and the line is proved and undug, and a ruling likewise when both are heard and the quarrel is open. A ruling against the one in the wrong makes peace, the other embitters, and nothing else changes how a quarrel stands | That each story has its own drawing and note, that either neighbor is in the wrong about as often, that each flood keeps its stories, and the points of trust. That a note leaves no doubt has only been read |
 | A quarrel keeps its secret | Only a quarrel's own dig or ruling puts its story in the daybook. No object is among the plates unless it's been dug up. Whether a dig or a ruling is accepted doesn't depend on who's in the wrong | That no sentence, and nothing in the Quarrels tab, goes with just one story before then. The function that picks the story is private to rules/game.stet, so the views have only the daybook to go by |
 | Giving does no harm | The sacks after giving add up to the sacks grown. No gift crosses a boundary that isn't at peace, or comes before the season is over. No giver is left short, nobody who's short loses a sack, and nobody gets more than they lack. Nobody stays short within reach of a spare sack | Who takes first and who gives first, against a model that carries one sack at a time, and what the ledger and the ending say of it |
+| The outlook is honest | It counts no gift across a boundary that isn't at peace. A shortfall is the need shown, less what's grown and those gifts. Once all six needs are known, each household fares at the harvest just as it says. It tells two floods apart no sooner than the ledger's needs do | That nobody fares worse than it said when it took people at their word, and that "an unknown amount" is always a real shortfall. Its sentences, that they fit a phone, and that "Not yet" changes nothing |
 | The words are true of the game as played | | In 1,500 shuffled seasons, that each sentence about sowing, stakes, proof, the tree, a grudge, having enough or who said what is true when it's shown, and that no entry in the daybook changes afterward. The test finds those sentences by their words, and the rest have only been read |
 | The soil dries | Every field is drier each morning than the last. A plot yields four sacks a bed, times the damp at sowing, and a household with no plot harvests nothing | Which morning a plot counts as sown, also after a dig, and who counts as fed |
 | Time is short | There are twelve mornings of four tasks, and only waiting turns the calendar. A refused move changes nothing, and nor does any move once the season is over. The page asks before it seals, or waits on what it shows as the last morning | Which other tasks are refused, that a double click counts once, and that a tab changes only the game that it shows |
@@ -122,9 +123,9 @@ The ending is the first of these that fits. A tie goes to the household nearest 
 
 It's also proved that nothing panics in growing a village, in replaying any moves, even forged ones,
 or in working out the unclaimed ground, trust, a harvest, the honest losers or the ending. That the
-giving, the plates, the story and the views don't panic is only tested. A seed's range is checked at
-run time, as it's typed or read from a save. The proof about asking rests on Stet's experimental
-model of a page.
+giving, the outlook, the plates, the story and the views don't panic is only tested. A seed's range
+is checked at run time, as it's typed or read from a save. The proof about asking rests on Stet's
+experimental model of a page.
 
 Trust is proved to stay between 0 and 100, but how it's earned is only tested. So is the game's
 balance: a careful scripted player feeds all six households and wins their trust in every flood. It
