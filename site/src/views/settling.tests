@@ -90,5 +90,5 @@ test "a double click digs, and doesn't go on to rule" {
 test "the rules explain the quarrels" {
   tab = start()
   tab.click("How to play")
-  expect tab.texts(css(".help p b"))[4..] == ["Quarrels", "Dig", "Rule", "Gifts"]
+  expect tab.texts(css(".help p b"))[4..] == ["Quarrels", "Dig", "Rule", "Gifts", "Before sealing"]
 }
