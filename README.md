@@ -79,34 +79,40 @@ needs that the ledger shows, and says where those may not be the true ones:
 |-|-|
 | The true need | Uses it. With all six known, the outlook is just what the harvest will be |
 | "says 96" | Uses that, for giving and for taking, and lists the household as taken at its word |
-| "?", with a plot | Can't judge the household, and lists it as left out |
+| "?", with a plot | Can't judge the household, and lists it as left out. It may go short even after "Nobody looks likely to go short." |
 | "?", with no plot | Names it as short "by an unknown amount". It grows nothing, and nobody who's unheard is at peace with a neighbor |
 
 ## The rules that it keeps
 
-The proofs are of the code in site/src/rules, apart from the one about asking. That the page saves
-the right seed and moves, on top of the game that was shown, and shows what the rules say, is only
-tested.
+The proofs cover the game's rules, in site/src/rules, and one thing about the page: that it asks
+before it ends the season. Two things are only tested, for every rule below. One is that the page
+shows what the rules say, and saves the right moves to the right game. The other is that the game
+keeps correct track of who's been heard, who's agreed to share, and whether the loss is known.
 
 | Rule | Proved | Only tested |
 |-|-|-|
 | The seed fixes the old boundaries before play | A new or a replayed game has its seed's old lines, memories, liar and signs, and no move changes them. A replay makes each move once, in order | Each of the 9,999 floods is what it has always been, and an old save still loads |
 | Nature never lies | Every find is exactly on its old line. A boundary's two signs are at least four tenths of its length apart | Where the map draws all eleven signs: on each morning of flood 1, and at the harvest of four other floods |
 | The mud gives its evidence slowly | Each sign shows once, from its own morning and not before, and stays. One shows on the first morning, and all by the ninth. Only sounding the river brings one forward, and that's the old bank's. A line counts as proved only if it was measured with both signs up | That such a measuring does prove it, that a plate keeps its numeral, and that the page holds back the old lines until they're proved |
-| The ledger keeps the mud's secrets | Each need is shown as above. Until the season is over, two floods with the same shore and the same play show the same needs and marks of falling short, unless they differ in what's been heard, proved, confessed or found of the old bank | The beds that a household expects, and which harvests are marked short |
+| The ledger's needs keep the mud's secrets | A need shows as "?", as the household's word or as the truth, just when "Playing" says. Until the season is over, neither a need nor a mark of falling short gives away an old line or a memory that you haven't learned | The beds that a household expects, and which harvests are marked short |
 | People may lie | An honest memory of a boundary is 1 to 3 knots out, and the one lie is 5 or 6, always in the teller's favor. A household that's unheard can be heard whenever a task is left. The liar confesses when challenged, nobody else does, and Merit is never the liar | That one measured sign tells the lie from a fond memory, and that each memory on the map is edged in ink, with a name that no sign or other name covers |
 | The land adds up | Plots and unclaimed ground equal the land there is, which never changes. Stakes stay in order, with at least five knots for each plot. A new stake is accepted exactly when the season is on, a task is left and there's that room. Each knot that a stake is off its old line hands one bed to a neighbor | The formula for an area, and the forecast for ground that isn't staked |
 | Someone honest must get less | Wherever the stakes go, a household other than the liar's has less than it had. The lost strip was all Merit's | The reckoning that names the losers |
-| The ending follows from the stakes | A stake stays where it was last driven. Each ending comes exactly when the table below says. Fair shares are at least two beds each, and add up to the loss | How the rest of the loss is shared out, and which words go with which ending. Every ending is reached in every flood, but for "The Price of a Story" in 522 of them |
-| What's dug up never lies | A dig and a ruling both go by the one story that the seed gives that boundary. A dig is accepted exactly when the season is on, a task is left and the line is proved and undug, and a ruling likewise when both are heard and the quarrel is open. A ruling against the one in the wrong makes peace, the other embitters, and nothing else changes how a quarrel stands | That each story has its own drawing and note, that either neighbor is in the wrong about as often, that each flood keeps its stories, and the points of trust. That a note leaves no doubt has only been read |
+| The ending follows from the stakes | A stake stays where it was last driven. Each ending comes exactly when the table below says. Fair shares are at least two beds each, and add up to the loss | The exact size of each fair share, and which words go with which ending. Every ending is reached in every flood, but for "The Price of a Story" in 522 of them |
+| What's dug up never lies | A dig and a ruling both go by the one story that the seed gives that boundary. With a task left in the season, you can dig exactly when the line is proved and undug, and rule exactly when both neighbors are heard and the quarrel is open. A ruling against the one in the wrong makes peace, the other embitters, and nothing else changes how a quarrel stands | That each story has its own drawing and note, that either neighbor is in the wrong about as often, that each flood keeps its stories, and the points of trust. That a note leaves no doubt has only been read |
 | A quarrel keeps its secret | Only a quarrel's own dig or ruling puts its story in the daybook. No object is among the plates unless it's been dug up. Whether a dig or a ruling is accepted doesn't depend on who's in the wrong | That no sentence, and nothing in the Quarrels tab, goes with just one story before then. The function that picks the story is private to rules/game.stet, so the views have only the daybook to go by |
 | Giving does no harm | The sacks after giving add up to the sacks grown. No gift crosses a boundary that isn't at peace, or comes before the season is over. No giver is left short, nobody who's short loses a sack, and nobody gets more than they lack. Nobody stays short within reach of a spare sack | Who takes first and who gives first, against a model that carries one sack at a time, and what the ledger and the ending say of it |
-| The outlook is honest | It counts no gift across a boundary that isn't at peace. A shortfall is the need shown, less what's grown and those gifts. Once all six needs are known, each household fares at the harvest just as it says. It tells two floods apart no sooner than the ledger's needs do | That nobody fares worse than it said when it took people at their word, and that "an unknown amount" is always a real shortfall. Its sentences, that they fit a phone, and that "Not yet" changes nothing |
+| The outlook is exact once all six true needs show | If you seal then, each household fares just as it says. At any time, it counts no gift across a boundary that isn't at peace, a shortfall is the need shown less the harvest and gifts, and it gives away no old line or memory that you haven't learned | Which gifts it counts before all six show, that nobody whom it judged fares worse than it said, and that "an unknown amount" is a real shortfall. Its sentences, that they fit a phone, and that "Not yet" changes nothing |
 | The words are true of the game as played | | In 1,500 shuffled seasons, that each sentence about sowing, stakes, proof, the tree, a grudge, having enough or who said what is true when it's shown, and that no entry in the daybook changes afterward. The test finds those sentences by their words, and the rest have only been read |
 | The soil dries | Every field is drier each morning than the last. A plot yields four sacks a bed, times the damp at sowing, and a household with no plot harvests nothing | Which morning a plot counts as sown, also after a dig, and who counts as fed |
-| Time is short | There are twelve mornings of four tasks, and only waiting turns the calendar. A refused move changes nothing, and nor does any move once the season is over. The page asks before it seals, or waits on what it shows as the last morning | Which other tasks are refused, that a double click counts once, and that a tab changes only the game that it shows |
+| Time is short | There are twelve mornings of four tasks, and only waiting turns the calendar. A refused move changes nothing, and nor does any move once the season is over. The page asks you before it seals the survey or ends the twelfth morning | Which other tasks are refused, that a double click counts once, and that a tab changes only the game that it shows |
 
-The ending is the first of these that fits. A tie goes to the household nearest the desert.
+Not everything keeps the mud's secrets. A household's trust goes by the beds that it expects, even
+before it's heard, and the beds that you ask it to give up go by its true old field.
+
+The ending is the first of these that fits. Gains and losses are counted from a household's old
+field. Its fair share of the loss is two beds, plus a part of the rest that goes by that field's
+size. A tie goes to the household nearest the desert.
 
 | Ending | The stakes | Also proved of it |
 |-|-|-|
@@ -118,14 +124,14 @@ The ending is the first of these that fits. A tie goes to the household nearest 
 | A Friend with a Rope | The same, but the stakes don't both follow the lie | It names the liar, whoever gained most |
 | The Loss Divided | Nobody loses more than three beds beyond a fair share | The liar has no more beds than before the flood. No two households bear the whole loss, and Merit is spared at least seven beds of it |
 | The Price of a Story | The liar loses most beyond a fair share | They lose at least six beds, but less than the river took |
-| Downhill, Like Water | Merit does | She loses at least six beds |
-| The Flood Moves Inland | Someone else does | They lose at least six beds |
+| Downhill, Like Water | Merit loses most beyond a fair share | She loses at least six beds |
+| The Flood Moves Inland | Someone else loses most beyond a fair share | They lose at least six beds |
 
 It's also proved that nothing panics in growing a village, in replaying any moves, even forged ones,
 or in working out the unclaimed ground, trust, a harvest, the honest losers or the ending. That the
 giving, the outlook, the plates, the story and the views don't panic is only tested. A seed's range
-is checked at run time, as it's typed or read from a save. The proof about asking rests on Stet's
-experimental model of a page.
+is checked at run time, as it's typed or read from a save. The proof that the page asks first
+rests on Stet's experimental model of a page.
 
 Trust is proved to stay between 0 and 100, but how it's earned is only tested. So is the game's
 balance: a careful scripted player feeds all six households and wins their trust in every flood. It
