@@ -20,6 +20,12 @@ pub fn stakes(boundary: Boundary, north: Int, south: Int) -> List<Move> {
   [:work(:stake(boundary, :north, north)), :work(:stake(boundary, :south, south))]
 }
 
+pub fn every_stake(knots: [(Int, Int)]) -> List<Move> {
+  var moves = List<Move>()
+  for index, (north, south) in knots { moves += stakes(Boundary.all[index], north, south) }
+  moves
+}
+
 // Stakes one line each morning, from the desert down.
 pub fn line_a_day(knots: [(Int, Int)]) -> List<Move> {
   var moves = List<Move>()
@@ -70,9 +76,7 @@ pub fn stake_and_rule(
   rightly: [Boundary],
   wrongly: [Boundary] = [],
 ) -> List<Move> {
-  var work = List<Move>()
-  for index, (north, south) in knots { work += stakes(Boundary.all[index], north, south) }
-  work += hearings(Household.all) + rightly.map(boundary => ruling(boundary))
+  work = every_stake(knots) + hearings(Household.all) + rightly.map(boundary => ruling(boundary))
   four_a_morning(work + wrongly.map(boundary => ruling(boundary, is_right: false)))
 }
 

@@ -1,14 +1,19 @@
 import test_tabs { BrowserTab, css, role }
-import ../playing { dig, ledger, pass_mornings, resume_after, rule }
+import ../playing { dig, hear, ledger, measure, pass_mornings, resume_after, rule }
 import ../rules/land { Boundary, Household }
 import ../rules/plays {
-  four_a_morning, hearings, line_a_day, old_knots, ruling, stake_and_prove, stake_and_rule, waits,
+  every_stake, four_a_morning, hearings, line_a_day, old_knots, ruling, stake_and_prove,
+  stake_and_rule, waits,
 }
 
 with test_tabs
 
 const no_moving = "No stake can be moved afterward."
 const nobody_short = "Nobody looks likely to go short."
+const cannot_tell = "You haven't heard enough to tell whether anyone will go short."
+const left_out = "Left out, since you haven't heard what they need"
+
+const feeding_knots = [(8, 8), (18, 17), (27, 25), (36, 38), (48, 47)]
 
 // Opens the question, expects just these sentences in it, and answers "Not yet".
 fn expect_question(tab: BrowserTab, sentences: [Str], button: Str = "Seal the survey") {
@@ -115,11 +120,51 @@ test "the outlook says whom it can't judge" {
   tab = resume_after(line_a_day(old_knots) + hearings([:senet]))
   sentences = [
     no_moving,
-    nobody_short,
+    cannot_tell,
     "Taken at their word on what they need: Senet.",
     "Left out, since you haven't heard what they need: Merit, Kawit, Userhat, Nakht, Ipuy.",
   ]
   expect_question(tab, sentences)
+}
+
+test "with nobody heard, the outlook is the same for stakes that starve and stakes that feed" {
+  starving_knots = [(5, 5), (10, 10), (15, 15), (20, 20), (25, 25)]
+  (knots, hungry) = each((starving_knots, 5), (feeding_knots, 0))
+  tab = resume_after(four_a_morning(every_stake(knots)))
+  everyone = "Merit, Kawit, Userhat, Senet, Nakht, Ipuy"
+  expect_question(tab, [no_moving, cannot_tell, "{left_out}: {everyone}."])
+  tab.click("Seal the survey")
+  tab.click("Go to the harvest")
+  expect tab.count(css(".hungry")) == hungry
+}
+
+test "once someone is named as short, the outlook no longer says that it can't tell" {
+  tab = resume_after(four_a_morning(every_stake(old_knots) + hearings([:ipuy, :nakht])))
+  expect_question(tab, [
+    no_moving,
+    cannot_tell,
+    "Taken at their word on what they need: Nakht, Ipuy.",
+    "{left_out}: Merit, Kawit, Userhat, Senet.",
+  ])
+
+  pass_mornings(tab, 1)
+  hear(tab, "Merit")
+  expect_question(tab, [
+    no_moving,
+    "Likely to go short: Merit by 29 sacks.",
+    "Taken at their word on what they need: Merit, Nakht, Ipuy.",
+    "{left_out}: Kawit, Userhat, Senet.",
+  ])
+}
+
+test "the outlook reassures only once the last household can be judged" {
+  tab = resume_after(four_a_morning(every_stake(feeding_knots)) + waits(6))
+  expect tab.is_visible("Morning 9 of 12")
+  for boundary in Boundary.all[..4] { measure(tab, boundary.title) }
+  expect_question(tab, [no_moving, cannot_tell, "{left_out}: Merit, Kawit."])
+  pass_mornings(tab, 1)
+  measure(tab, "old channel")
+  expect_question(tab, [no_moving, nobody_short])
 }
 
 test "the whole question can be read on a phone, with all six households named" {
