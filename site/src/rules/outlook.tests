@@ -1,4 +1,5 @@
 // In flood 1 the true needs, from Ipuy to Merit, are 45, 52, 48, 57, 60 and 81.
+import ../story/outlook as words
 import ./game { Move, replay }
 import ./giving { sacks_kept }
 import ./harvest { sacks_needed }
@@ -96,5 +97,19 @@ test "however little is known, nobody fares worse than the outlook said" (
       :short_by_unknown => expect fared == :short(sacks_needed(game, who))
       :cannot_tell => expect not game.has_heard(who)
     }
+  }
+}
+
+// Any amount may be known, from nothing to every need.
+test "if the outlook says that nobody looks short, sealing leaves nobody short" (
+  seed: Seed,
+  plans: [Plan; 5],
+  is_heard: [Bool; 6],
+  is_measured: [Bool; 5],
+) {
+  heard = Household.all.filter(who => is_heard[Int(who)])
+  game = season_of(seed, plans, heard, Boundary.all.filter(line => is_measured[Int(line)]))
+  if words.outlook(game).has("Nobody looks likely to go short.") {
+    expect Household.all.filter(who => outcome(game, who) is :short(_)) == []
   }
 }

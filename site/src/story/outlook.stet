@@ -5,6 +5,10 @@ import ../rules/need { shown_need }
 import ../rules/outlook { prospect }
 
 pub fn outlook(game: Game) -> List<Text> {
+  // It reassures just when it has judged all six households, and none of them looks short.
+  claim result.has("Nobody looks likely to go short.")
+    == every who: Household { prospect(game, who) is :has_enough | :fed_by_neighbors }
+
   households = Household.all.reversed()
   short = households.filter_map(who => shortfall(game, who))
   var sentences: List<Text> = if short.is_empty() {
