@@ -68,9 +68,11 @@ no plot grows nothing. Opening it and answering "Not yet" costs nothing and chan
     Likely to go short: Userhat by 15 sacks.
     Likely to be fed by neighbors: Merit.
 
-The first sentence names all who'd be short after the giving, helped or not, or else says "Nobody
-looks likely to go short." Exactly enough isn't short. The second names those who'd have enough only
-thanks to gifts, if there are any. Names run from Merit up to Ipuy.
+The first sentence names all who'd be short after the giving, helped or not. Exactly enough isn't
+short. If it has nobody to name and has judged all six, it says "Nobody looks likely to go short."
+If it has nobody to name but has left anyone out, it says "You haven't heard enough to tell whether
+anyone will go short." The second names those who'd have enough only thanks to gifts, if there are
+any. Names run from Merit up to Ipuy.
 
 The question is free, so it mustn't give away a need that the ledger holds back. It goes by the
 needs that the ledger shows, and says where those may not be the true ones:
@@ -79,7 +81,7 @@ needs that the ledger shows, and says where those may not be the true ones:
 |-|-|
 | The true need | Uses it. With all six known, the outlook is just what the harvest will be |
 | "says 96" | Uses that, for giving and for taking, and lists the household as taken at its word |
-| "?", with a plot | Can't judge the household, and lists it as left out. It may go short even after "Nobody looks likely to go short." |
+| "?", with a plot | Can't judge the household, and lists it as left out |
 | "?", with no plot | Names it as short "by an unknown amount". It grows nothing, and nobody who's unheard is at peace with a neighbor |
 
 ## The rules that it keeps
@@ -102,7 +104,8 @@ keeps correct track of who's been heard, who's agreed to share, and whether the 
 | What's dug up never lies | A dig and a ruling both go by the one story that the seed gives that boundary. With a task left in the season, you can dig exactly when the line is proved and undug, and rule exactly when both neighbors are heard and the quarrel is open. A ruling against the one in the wrong makes peace, the other embitters, and nothing else changes how a quarrel stands | That each story has its own drawing and note, that either neighbor is in the wrong about as often, that each flood keeps its stories, and the points of trust. That a note leaves no doubt has only been read |
 | A quarrel keeps its secret | Only a quarrel's own dig or ruling puts its story in the daybook. No object is among the plates unless it's been dug up. Whether a dig or a ruling is accepted doesn't depend on who's in the wrong | That no sentence, and nothing in the Quarrels tab, goes with just one story before then. The function that picks the story is private to rules/game.stet, so the views have only the daybook to go by |
 | Giving does no harm | The sacks after giving add up to the sacks grown. No gift crosses a boundary that isn't at peace, or comes before the season is over. No giver is left short, nobody who's short loses a sack, and nobody gets more than they lack. Nobody stays short within reach of a spare sack | Who takes first and who gives first, against a model that carries one sack at a time, and what the ledger and the ending say of it |
-| The outlook is exact once all six true needs show | If you seal then, each household fares just as it says. At any time, it counts no gift across a boundary that isn't at peace, a shortfall is the need shown less the harvest and gifts, and it gives away no old line or memory that you haven't learned | Which gifts it counts before all six show, that nobody whom it judged fares worse than it said, and that "an unknown amount" is a real shortfall. Its sentences, that they fit a phone, and that "Not yet" changes nothing |
+| The outlook is exact once all six true needs show | If you seal then, each household fares just as it says. At any time, it counts no gift across a boundary that isn't at peace, a shortfall is the need shown less the harvest and gifts, and it gives away no old line or memory that you haven't learned | Which gifts it counts before all six show, that nobody whom it judged fares worse than it said, and that "an unknown amount" is a real shortfall. Its other sentences, that they fit a phone, and that "Not yet" changes nothing |
+| The outlook gives no false comfort | It says "Nobody looks likely to go short." exactly when it has judged all six households and none looks short | That nobody then goes short if you seal, and what it says instead |
 | The words are true of the game as played | | In 1,500 shuffled seasons, that each sentence about sowing, stakes, proof, the tree, a grudge, having enough or who said what is true when it's shown, and that no entry in the daybook changes afterward. The test finds those sentences by their words, and the rest have only been read |
 | The soil dries | Every field is drier each morning than the last. A plot yields four sacks a bed, times the damp at sowing, and a household with no plot harvests nothing | Which morning a plot counts as sown, also after a dig, and who counts as fed |
 | Time is short | There are twelve mornings of four tasks, and only waiting turns the calendar. A refused move changes nothing, and nor does any move once the season is over. The page asks you before it seals the survey or ends the twelfth morning | Which other tasks are refused, that a double click counts once, and that a tab changes only the game that it shows |

@@ -100,15 +100,21 @@ test "however little is known, nobody fares worse than the outlook said" (
   }
 }
 
-// Any amount may be known, from nothing to every need.
+// Few seasons feed everyone, so these begin from one that does, and leave some of its work undone.
 test "if the outlook says that nobody looks short, sealing leaves nobody short" (
   seed: Seed,
-  plans: [Plan; 5],
-  is_heard: [Bool; 6],
-  is_measured: [Bool; 5],
+  unheard: Household?,
+  unmeasured: [Boundary?; 2],
+  unsettled: Boundary?,
 ) {
-  heard = Household.all.filter(who => is_heard[Int(who)])
-  game = season_of(seed, plans, heard, Boundary.all.filter(line => is_measured[Int(line)]))
+  plans = Boundary.all.map(line => Plan {
+    slips: (0, 0),
+    verdict: if line == unsettled { :unspoken } else { :right },
+    is_dug: false,
+  })
+
+  heard = Household.all.filter(who => who != unheard)
+  game = season_of(seed, plans, heard, Boundary.all.filter(line => not unmeasured.has(line)))
   if words.outlook(game).has("Nobody looks likely to go short.") {
     expect Household.all.filter(who => outcome(game, who) is :short(_)) == []
   }

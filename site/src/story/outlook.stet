@@ -11,20 +11,28 @@ pub fn outlook(game: Game) -> List<Text> {
 
   households = Household.all.reversed()
   short = households.filter_map(who => shortfall(game, who))
-  var sentences: List<Text> = if short.is_empty() {
-    ["Nobody looks likely to go short."]
-  } else {
+  unjudged = households.filter(who => prospect(game, who) == :cannot_tell)
+  var sentences: List<Text> = if not short.is_empty() {
     ["Likely to go short: {short.join(", ")}."]
+  } else if not unjudged.is_empty() {
+    ["You haven't heard enough to tell whether anyone will go short."]
+  } else {
+    ["Nobody looks likely to go short."]
   }
 
+  spec is_reassuring = sentences.has("Nobody looks likely to go short.")
+  prove every who: Household { households.has(who) }
+  prove short.is_empty() == every who: Household { shortfall(game, who) is none }
+  prove unjudged.is_empty() == every who: Household { prospect(game, who) != :cannot_tell }
+  prove is_reassuring == (short.is_empty() and unjudged.is_empty())
   fed = households.filter(who => prospect(game, who) == :fed_by_neighbors)
   unproved = households.filter(who => shown_need(game, who) is :own_word(_))
-  unjudged = households.filter(who => prospect(game, who) == :cannot_tell)
   for (heading, named) in [
     ("Likely to be fed by neighbors", fed),
     ("Taken at their word on what they need", unproved),
     ("Left out, since you haven't heard what they need", unjudged),
   ] {
+    invariant sentences.has("Nobody looks likely to go short.") == is_reassuring
     if named.is_empty() { continue }
     sentences.push("{heading}: {named.map(who => who.title).join(", ")}.")
   }
