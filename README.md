@@ -8,7 +8,7 @@ It's a page of HTML and SVG, written in Stet. Stet's pages are experimental, and
 tried only in Chromium.
 
     stet run --watch    # serves the page, and prints its address
-    stet test           # needs Node 22.15 or later, and Chromium
+    stet test --scripts # needs Node 22.15 or later, and Chromium
     stet prove
 
 ## Playing
@@ -83,6 +83,19 @@ needs that the ledger shows, and says where those may not be the true ones:
 | "says 96" | Uses that, for giving and for taking, and lists the household as taken at its word |
 | "?", with a plot | Can't judge the household, and lists it as left out |
 | "?", with no plot | Names it as short "by an unknown amount". It grows nothing, and nobody who's unheard is at peace with a neighbor |
+
+## Windows and fonts
+
+In a window of 1100 by 720 or more, with the browser's default font size at 16, the whole ledger
+stays in view. What's above it scrolls if it has to, as the ending usually does.
+
+Above size 16 you may have to scroll down to the ledger, since the window that keeps it in view
+grows with the font: 1375 by 900 at size 20, and 1650 by 1080 at size 24. In a narrower one, the
+plates go below the map. Up to size 24, in any window of 1100 by 720 or more, the map is at least
+340 pixels wide, nothing overlaps and nothing scrolls sideways. That's tested at each size, on every
+screen but the dialogs, in eight windows.
+
+On a phone, the plates are a low strip just below the map.
 
 ## The rules that it keeps
 
@@ -165,6 +178,6 @@ rest of the page. The state is in season.stet, rope.stet and desk.stet.
 It uses Stet's look, data table, dialogs, tabs, popover, tooltips and icons. It leaves out
 extra/zoomable, because a drag on the map has to move the rope and the map always fits the width;
 toasts, because Nebet's remarks should stay until they've been read; and shortcuts, because a stray
-key shouldn't spend a task. The page is always light, since it's meant to be papyrus. In a window of
-1100 by 720 or more the whole ledger stays in view, and what's above it scrolls if it has to, as the
-ending usually does. On a phone, the plates are a low strip just below the map.
+key shouldn't spend a task. The page is always light, since it's meant to be papyrus.
+
+The scripts in site/test start Chromium themselves, for the settings that a page test can't change.

@@ -1,3 +1,6 @@
+/* The side columns grow with the browser's font, so the window that three columns need grows too.
+   That's why this sheet and the views' give each of its limits in both pixels and ems, which are
+   equal at font size 16. */
 main {
   display: grid;
   grid-template:
@@ -18,7 +21,7 @@ main {
 
 /* The ledger stays in view, and what's above it scrolls if it has to. In a lower window than this,
    that would hide the buttons. */
-@media screen and (width >= 1100px) and (height >= 720px) {
+@media screen and (width >= max(1100px, 68.75em)) and (height >= max(720px, 45em)) {
   main {
     height: calc(100dvh - 8px);
     grid-template-rows: auto minmax(0, 1fr);
@@ -37,16 +40,21 @@ main {
 }
 
 /* In a low window, the desk and each view on it close up, so that they seldom have to scroll. */
-@media (width >= 1100px) and (height < 900px) {
+@media (width >= max(1100px, 68.75em)) and (height < max(900px, 56.25em)) {
   .desk { gap: 0.3rem }
 }
 
-@media (width < 1100px) {
+@media (width < max(1100px, 68.75em)) {
   main {
     grid-template: "title title" "calendar calendar" "map desk" "plates desk" 1fr / minmax(0, 1fr) minmax(0, 1fr);
   }
 
   .map { position: static }
+}
+
+/* A laptop has two columns only if its font is large, and then the desk needs the wider one. */
+@media (1100px <= width < 68.75em) {
+  main { grid-template-columns: minmax(0, 2fr) minmax(0, 3fr) }
 }
 
 @media (width < 800px) {

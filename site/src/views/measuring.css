@@ -16,6 +16,6 @@ small { font-size: 0.9rem }
 .progress { display: inline-block; color: var(--ink) }
 .witnesses { display: block; color: var(--faded) }
 
-@media (width >= 1100px) and (height < 900px) {
+@media (width >= max(1100px, 68.75em)) and (height < max(900px, 56.25em)) {
   li { min-height: 2.5rem }
 }

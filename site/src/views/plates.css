@@ -61,6 +61,7 @@ h3 { font-size: 1.9rem; font-weight: 400; color: var(--ochre) }
 
 @keyframes arrive { from { opacity: 0; translate: 0 -1rem } }
 
+/* This limit doesn't follow the font, so that nothing scrolls sideways on a laptop. */
 @media (width < 1100px) {
   .shelf { grid-template-columns: none; grid-auto-flow: column; grid-auto-columns: 9.5rem }
 }
