@@ -1,5 +1,5 @@
 import test_tabs { css }
-import ../playing { stake, start, start_flood }
+import ../playing { hear, pass_mornings, stake, start, start_flood }
 
 with test_tabs
 
@@ -37,4 +37,26 @@ test "a bad number is refused, and backing out keeps the game" {
 
   tab.click("Stay here")
   expect tab.count(css(".stake")) == 2
+}
+
+test "a second Enter on New flood only closes the question, and Enter in the number starts a flood" {
+  tab = start()
+  hear(tab, "Merit")
+  pass_mornings(tab, 2)
+  tab.press_in("New flood", "enter")
+  expect tab.count(css("dialog")) == 1
+  tab.press("enter")
+  for _ in 0..2 {
+    expect tab.count(css("dialog")) == 0
+    expect tab.is_visible("Flood no. 1") and tab.is_visible("Morning 3 of 12")
+    expect tab.texts(css(".doors button")).last() == "Merit ✓"
+    tab.reload()
+  }
+
+  tab.press_in("New flood", "enter")
+  tab.press("shift+tab")
+  expect tab.is_focused("Flood number")
+  tab.type("Flood number", "472")
+  tab.press("enter")
+  expect tab.is_visible("Flood no. 472") and tab.is_visible("Morning 1 of 12")
 }
