@@ -1,6 +1,6 @@
 /* The side columns grow with the browser's font, so the window that three columns need grows too.
    That's why this sheet and the views' give each of its limits in both pixels and ems, which are
-   equal at font size 16. */
+   equal at font size 16. Joining them with max() would send every page test to Chromium. */
 main {
   display: grid;
   grid-template:
@@ -21,7 +21,7 @@ main {
 
 /* The ledger stays in view, and what's above it scrolls if it has to. In a lower window than this,
    that would hide the buttons. */
-@media screen and (width >= max(1100px, 68.75em)) and (height >= max(720px, 45em)) {
+@media screen and (width >= 1100px) and (width >= 68.75em) and (height >= 720px) and (height >= 45em) {
   main {
     height: calc(100dvh - 8px);
     grid-template-rows: auto minmax(0, 1fr);
@@ -40,11 +40,11 @@ main {
 }
 
 /* In a low window, the desk and each view on it close up, so that they seldom have to scroll. */
-@media (width >= max(1100px, 68.75em)) and (height < max(900px, 56.25em)) {
+@media (width >= 1100px) and (width >= 68.75em) and ((height < 900px) or (height < 56.25em)) {
   .desk { gap: 0.3rem }
 }
 
-@media (width < max(1100px, 68.75em)) {
+@media (width < 1100px), (width < 68.75em) {
   main {
     grid-template: "title title" "calendar calendar" "map desk" "plates desk" 1fr / minmax(0, 1fr) minmax(0, 1fr);
   }

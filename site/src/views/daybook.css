@@ -7,7 +7,7 @@
 
 @keyframes ink { from { opacity: 0 } }
 
-@media (width >= max(1100px, 68.75em)) and (height < max(900px, 56.25em)) {
+@media (width >= 1100px) and (width >= 68.75em) and ((height < 900px) or (height < 56.25em)) {
   .remark { min-height: 4.6rem }
   .remark p { font-size: 0.95rem; line-height: 1.2 }
   .daybook { max-height: 16.5rem }

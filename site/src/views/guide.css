@@ -43,7 +43,7 @@ dt { font-weight: 700; color: var(--ochre); text-align: right }
 .key-truth { border-top: 4px dotted var(--ink) }
 .key-cord { height: 6px; background: #e9c887; border-block: 2px solid var(--ink) }
 
-@media (width >= max(1100px, 68.75em)) and (height < max(900px, 56.25em)) {
+@media (width >= 1100px) and (width >= 68.75em) and ((height < 900px) or (height < 56.25em)) {
   .prologue { gap: 0.35rem; padding: 0.6rem 1rem; line-height: 1.2; --portrait: 2.8rem }
   .prologue button { padding-block: 0.4rem }
   .prologue dl { gap: 0.2rem 0.6rem; padding-block: 0.4rem }

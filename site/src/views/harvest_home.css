@@ -37,7 +37,7 @@ li {
 
 @keyframes unroll { from { opacity: 0; translate: 0 1rem } }
 
-@media (width >= max(1100px, 68.75em)) and (height < max(900px, 56.25em)) {
+@media (width >= 1100px) and (width >= 68.75em) and ((height < 900px) or (height < 56.25em)) {
   .ending { gap: 0.3rem; padding-block: 0.4rem; line-height: 1.2 }
   h2 { font-size: 1.4rem }
   .tale { font-size: 0.95rem }
@@ -47,7 +47,7 @@ li {
 }
 
 /* Here the ending may have to scroll, to keep the ledger in view. It fades out behind its button. */
-@media screen and (width >= max(1100px, 68.75em)) and (height >= max(720px, 45em)) {
+@media screen and (width >= 1100px) and (width >= 68.75em) and (height >= 720px) and (height >= 45em) {
   .ending { padding-bottom: 0 }
 
   footer {

@@ -22,7 +22,7 @@
 .hungry { color: var(--ochre); font-weight: 700 }
 .total { margin-top: 0.3rem; text-align: right }
 
-@media (width < max(1100px, 68.75em)) {
+@media (width < 1100px), (width < 68.75em) {
   .gauge { display: none }
   .ledger :global(td), .ledger :global(th) { padding-inline: 0.25rem }
 
@@ -32,7 +32,7 @@
   .gift { display: block; white-space: nowrap }
 }
 
-@media (width >= max(1100px, 68.75em)) and (height < max(900px, 56.25em)) {
+@media (width >= 1100px) and (width >= 68.75em) and ((height < 900px) or (height < 56.25em)) {
   .ledger, .ledger :global(table) { line-height: 1.2 }
   .ledger :global(td), .ledger :global(th) { padding-block: 0.1rem }
 }

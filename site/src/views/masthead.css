@@ -42,7 +42,7 @@ hgroup p { font-style: italic; color: var(--faded) }
 .tasks i { width: 22px }
 .beads .filled { background: var(--bead) }
 
-@media (width < max(1100px, 68.75em)) {
+@media (width < 1100px), (width < 68.75em) {
   .calendar {
     position: sticky;
     align-self: start;

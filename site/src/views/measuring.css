@@ -16,6 +16,6 @@ small { font-size: 0.9rem }
 .progress { display: inline-block; color: var(--ink) }
 .witnesses { display: block; color: var(--faded) }
 
-@media (width >= max(1100px, 68.75em)) and (height < max(900px, 56.25em)) {
+@media (width >= 1100px) and (width >= 68.75em) and ((height < 900px) or (height < 56.25em)) {
   li { min-height: 2.5rem }
 }

@@ -36,6 +36,6 @@ blockquote { margin: 0; padding-left: 0.7rem; border-left: 4px solid; color: var
 .digging > :global(button) { flex: none; width: 4.5rem }
 .digging strong { color: var(--ochre) }
 
-@media (width < max(1100px, 68.75em)) {
+@media (width < 1100px), (width < 68.75em) {
   .quarrels small { font-size: 0.78rem }
 }

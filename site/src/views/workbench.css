@@ -5,7 +5,7 @@
 .panel { display: block; min-height: 20.8rem; margin: 0; padding: 0.6rem 0.9rem 0.7rem }
 
 /* A narrow desk has room for the tabs' names alone. */
-@media (width < 520px), (800px <= width < max(1100px, 68.75em)) {
+@media (width < 520px), (800px <= width < 1100px), (800px <= width < 68.75em) {
   .workbench :global([role="tab"] svg) { display: none }
 }
 
@@ -13,7 +13,7 @@
   .panel { padding-inline: 0.6rem }
 }
 
-@media (width >= max(1100px, 68.75em)) and (height < max(900px, 56.25em)) {
+@media (width >= 1100px) and (width >= 68.75em) and ((height < 900px) or (height < 56.25em)) {
   .workbench :global([role="tab"]) { min-height: 0; height: 2rem; padding-block: 0 }
   .panel { min-height: 17.5rem; padding-block: 0.4rem; line-height: 1.2 }
 }
