@@ -1,5 +1,6 @@
 import test_tabs { BrowserTab, css, open_tab, role }
-import ./playing { buttons, hear, ledger, pass_mornings, rule, start }
+import ./playing { buttons, hear, ledger, pass_mornings, resume_after, rule, start }
+import ./rules/plays { line_a_day, old_knots, waits }
 
 with test_tabs
 
@@ -76,6 +77,28 @@ test "a double click on any button saves just what a single click does" {
   }
 
   expect moves >= 3
+}
+
+// Wherever a press leaves the focus, the same key again mustn't take a step that can't be undone.
+test "no key that's pressed over and over on any button erases the game or ends the season" {
+  set_time_limit(300s)
+  (moves, key) = each(
+    (line_a_day(old_knots), "space"),
+    (line_a_day(old_knots) + waits(6), "enter"),
+    (line_a_day(old_knots) + [:seal], "enter"),
+  )
+
+  tab = resume_after(moves)
+  before = save_of(tab)
+  for button in reverse buttons(tab) {
+    tab.store(:local, "season", before)
+    tab.focus(button)
+    for _ in 0..3 { tab.press(key) }
+    after = json.decode<Saved>(save_of(tab))
+    expect (button, after.seed) == (button, 1) and after.moves.starts_with(moves)
+    expect (button, replay(1, after.moves).is_over) == (button, replay(1, moves).is_over)
+    tab.press("escape")
+  }
 }
 
 // The tab shows `shown`, and hasn't yet heard that another has saved `newer`.
