@@ -31,7 +31,8 @@ is over. A harvest is marked short only if it's below the need shown, but the tr
 who's fed, after any gifts.
 
 Seal the survey when all ten stakes are in, and you get one of eight endings. The game is saved in
-the browser. **New flood** starts any of 9,999 villages by its number.
+the browser. **New flood** starts any of 9,999 villages by its number. It asks first, with the focus
+on "Stay here", so a second Enter only closes the question.
 
 A double click spends only one task or morning. All tabs play the same game, and if one is behind
 another, a press there only brings it up to date.
@@ -119,6 +120,7 @@ keeps correct track of who's been heard, who's agreed to share, and whether the 
 | Giving does no harm | The sacks after giving add up to the sacks grown. No gift crosses a boundary that isn't at peace, or comes before the season is over. No giver is left short, nobody who's short loses a sack, and nobody gets more than they lack. Nobody stays short within reach of a spare sack | Who takes first and who gives first, against a model that carries one sack at a time, and what the ledger and the ending say of it |
 | The outlook is exact once all six true needs show | If you seal then, each household fares just as it says. At any time, it counts no gift across a boundary that isn't at peace, a shortfall is the need shown less the harvest and gifts, and it gives away no old line or memory that you haven't learned | Which gifts it counts before all six show, that nobody whom it judged fares worse than it said, and that "an unknown amount" is a real shortfall. Its other sentences, that they fit a phone, and that "Not yet" changes nothing |
 | The outlook gives no false comfort | It says "Nobody looks likely to go short." exactly when it has judged all six households and none looks short | That nobody then goes short if you seal, and what it says instead |
+| No game is washed away unasked | | That Enter or Space, pressed over and over on any button, never erases a game or ends its season, and that a tab that's behind erases nothing |
 | The words are true of the game as played | | In 1,500 shuffled seasons, that each sentence about sowing, stakes, proof, the tree, a grudge, having enough or who said what is true when it's shown, and that no entry in the daybook changes afterward. The test finds those sentences by their words, and the rest have only been read |
 | The soil dries | Every field is drier each morning than the last. A plot yields four sacks a bed, times the damp at sowing, and a household with no plot harvests nothing | Which morning a plot counts as sown, also after a dig, and who counts as fed |
 | Time is short | There are twelve mornings of four tasks, and only waiting turns the calendar. A refused move changes nothing, and nor does any move once the season is over. The page asks you before it seals the survey or ends the twelfth morning | Which other tasks are refused, that a double click counts once, and that a tab changes only the game that it shows |

@@ -30,7 +30,8 @@ pub view NewFlood(on.close) {
         <p class="danger" role="alert">"Choose a number from 1 to {last_seed}."</p>
       }
       <footer>
-        <button type="button" on.click={on.close()}>"Stay here"</button>
+        // The focus starts here, so that a second Enter doesn't wash the game away.
+        <button type="button" autofocus on.click={on.close()}>"Stay here"</button>
         <button class="primary" disabled={@seed is none}>"Let the river rise"</button>
       </footer>
     </form>
