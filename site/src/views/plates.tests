@@ -1,5 +1,5 @@
-import test_tabs { css }
-import ../playing { dig, measure, pass_mornings, resume_after, start, wade_out }
+import test_tabs { css, wait }
+import ../playing { dig, is_in_dialog_frame, measure, pass_mornings, resume_after, start, wade_out }
 import ../rules/land { Boundary }
 import ../rules/plays { every_dig, story_of }
 
@@ -21,6 +21,27 @@ test "a plate opens to its labels, and closes again" {
   expect tab.is_visible("Found on morning 5, on the temple ditch between Userhat and Kawit.")
   tab.press("escape")
   expect tab.count(css(".plate")) == 0
+}
+
+test "on a phone, a plate opens at its top, and does again after it's been put back" {
+  set_time_limit(120s)
+  tab = start()
+  tab.set_reduced_motion(true)
+  for (width, height) in [(390, 664), (390, 844), (844, 390)] {
+    tab.resize(width, height)
+    for _ in 0..2 {
+      tab.tap("Plate I: Nile acacia")
+      expect tab.bounding_box(css(".plate figure")).y > tab.bounding_box(css(".plate")).y
+      expect is_in_dialog_frame(tab, css(".plate figure > svg"))
+      if width > height { expect is_in_dialog_frame(tab, css(".plate hgroup")) }
+      wait(1s)
+      tab.scroll_by(css(".plate"), 0.0, 2000.0)
+      expect is_in_dialog_frame(tab, "Put it back")
+      tab.tap("Put it back")
+      expect tab.count(css(".plate")) == 0
+      wait(1s)
+    }
+  }
 }
 
 test "an object takes the next numeral, and keeps it when the tamarisk is found that morning" {
