@@ -1,5 +1,5 @@
 import test_tabs { BrowserTab, css, open_tab, role }
-import ./playing { hear, pass_mornings, resume_after, stake, take_up_quarrel }
+import ./playing { hear, is_in_dialog_frame, pass_mornings, resume_after, stake, take_up_quarrel }
 import ./rules/game { Move }
 import ./rules/land { Boundary }
 import ./rules/plays { every_dig, four_a_morning, old_knots, stake_and_rule, waits }
@@ -76,4 +76,31 @@ test "on a phone, the newest plate is on the first screen, just below the map" {
   expect 0.0 < plate.y - (map.y + map.height) < 90.0
   expect plate.y + plate.height - top <= 844.0 and plate.x + plate.width <= 390.0
   expect not tab.overflows_horizontally(css("html"))
+}
+
+test "every dialog opens at its top in any window, and the keyboard reaches its way out" {
+  set_time_limit(300s)
+  (width, height) = each((320, 480), (844, 390), (568, 260))
+  tab = resume_after(every_dig() + waits(1))
+  tab.set_reduced_motion(true)
+  tab.resize(width, height)
+  plates = playing.buttons(tab).filter(label => label.starts_with("Plate "))
+  expect plates.size == 16
+  var dialogs: List<(Text, Str)> = [
+    ("How to play", "Back to the mud"),
+    ("New flood", "Stay here"),
+    ("End the season", "Not yet"),
+  ]
+
+  dialogs += plates.map(plate => (plate, "Put it back"))
+  for (opener, closer) in dialogs {
+    tab.press_in(opener, "enter")
+    top = tab.bounding_box(css("dialog > :first-child")).y
+    expect (opener, top > tab.bounding_box(css("dialog")).y) == (opener, true)
+    if width == 844 and plates.has(opener) { expect is_in_dialog_frame(tab, css(".plate hgroup")) }
+    if not tab.is_focused(closer) { tab.press("tab") }
+    expect tab.is_focused(closer) and is_in_dialog_frame(tab, closer)
+    tab.press("enter")
+    expect tab.count(css("dialog")) == 0
+  }
 }
