@@ -96,7 +96,9 @@ plates go below the map. Up to size 24, in any window of 1100 by 720 or more, th
 340 pixels wide, nothing overlaps and nothing scrolls sideways. That's tested at each size, on every
 screen but the dialogs, in eight windows.
 
-On a phone, the plates are a low strip just below the map.
+On a phone, the plates are a low strip just below the map. A plate, like any dialog, opens at its
+top in any window, and Tab goes to "Put it back". A question's answers stay in view while its words
+scroll.
 
 ## The rules that it keeps
 

@@ -69,6 +69,17 @@ button:where(:not(.primary, .plain, .ghost, .link, .danger, [role=tab], th *)) {
 /* Each sentence of the question before sealing stands apart. */
 dialog.confirm p { white-space: pre-line }
 
+/* A question opens with the focus on an answer. Its answers stay in view, so that it doesn't have
+   to scroll down to them. */
+dialog :is(footer, .confirm-buttons) {
+  position: sticky;
+  bottom: 0;
+  background: var(--sheet);
+  box-shadow: 0 0.5rem 0 1rem var(--sheet);
+}
+
+dialog input { scroll-margin-bottom: 6rem }
+
 @media (prefers-reduced-motion: reduce) {
   * { animation: none !important; transition: none !important }
 }

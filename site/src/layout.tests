@@ -95,8 +95,10 @@ test "every dialog opens at its top in any window, and the keyboard reaches its 
   dialogs += plates.map(plate => (plate, "Put it back"))
   for (opener, closer) in dialogs {
     tab.press_in(opener, "enter")
-    top = tab.bounding_box(css("dialog > :first-child")).y
-    expect (opener, top > tab.bounding_box(css("dialog")).y) == (opener, true)
+
+    // A dialog has 24 pixels of padding inside a border of 1.
+    gap = tab.bounding_box(css("dialog > :first-child")).y - tab.bounding_box(css("dialog")).y
+    expect (opener, gap.round()) == (opener, 25.0)
     if width == 844 and plates.has(opener) { expect is_in_dialog_frame(tab, css(".plate hgroup")) }
     if not tab.is_focused(closer) { tab.press("tab") }
     expect tab.is_focused(closer) and is_in_dialog_frame(tab, closer)

@@ -93,8 +93,10 @@ pub fn ledger(tab: BrowserTab, heading: Str) -> List<Text> {
   tab.texts(css(".ledger tbody tr > :nth-child({index + 1})"))
 }
 
-// Whether all of this shows in the open dialog, as it's scrolled now.
+// Whether all of every match shows in the open dialog, as it's scrolled now.
 pub fn is_in_dialog_frame(tab: BrowserTab, target: Str) -> Bool {
-  (frame, box) = (tab.bounding_box(css("dialog")), tab.bounding_box(target))
-  0.0 <= frame.y <= box.y and box.y + box.height <= frame.y + frame.height
+  frame = tab.bounding_box(css("dialog"))
+  tab.bounding_boxes(target).all(box => {
+    0.0 <= frame.y <= box.y and box.y + box.height <= frame.y + frame.height
+  })
 }

@@ -33,6 +33,7 @@ pub fn outlook(game: Game) -> List<Text> {
     ("Left out, since you haven't heard what they need", unjudged),
   ] {
     invariant sentences.has("Nobody looks likely to go short.") == is_reassuring
+
     if named.is_empty() { continue }
     sentences.push("{heading}: {named.map(who => who.title).join(", ")}.")
   }

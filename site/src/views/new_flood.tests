@@ -1,5 +1,5 @@
 import test_tabs { css }
-import ../playing { hear, pass_mornings, stake, start, start_flood }
+import ../playing { hear, is_in_dialog_frame, pass_mornings, stake, start, start_flood }
 
 with test_tabs
 
@@ -59,4 +59,14 @@ test "a second Enter on New flood only closes the question, and Enter in the num
   tab.type("Flood number", "472")
   tab.press("enter")
   expect tab.is_visible("Flood no. 472") and tab.is_visible("Morning 1 of 12")
+}
+
+test "in a low window, going to the number brings it out from behind the answers" {
+  tab = start()
+  tab.set_reduced_motion(true)
+  tab.resize(568, 260)
+  tab.press_in("New flood", "enter")
+  tab.press("shift+tab")
+  expect is_in_dialog_frame(tab, css("dialog input"))
+  expect not tab.bounding_box(css("dialog input")).overlaps(tab.bounding_box(css("dialog footer")))
 }

@@ -50,6 +50,8 @@
   grid-template-columns: repeat(auto-fit, minmax(15rem, 1fr));
   gap: 1.6rem;
   align-items: center;
+  outline: none;
+  scroll-margin-top: 3rem;
 }
 
 figure { margin: 0; padding: 1rem }

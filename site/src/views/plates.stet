@@ -56,7 +56,8 @@ view OpenPlate(plate: Plate, numeral: Str) {
   live words = caption(plate)
 
   <dialog.Dialog class="plate" aria-label="Plate {numeral}" on.close={desk.show_plate(none)}>
-    <div class="spread">
+    // The focus starts here, or the plate would open scrolled down to its only button.
+    <div class="spread" tabindex="-1" autofocus>
       <figure>
         <Cutaway plate={plate}/>
         <ol type="a">

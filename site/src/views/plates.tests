@@ -32,7 +32,7 @@ test "on a phone, a plate opens at its top, and does again after it's been put b
     for _ in 0..2 {
       tab.tap("Plate I: Nile acacia")
       expect tab.bounding_box(css(".plate figure")).y > tab.bounding_box(css(".plate")).y
-      expect is_in_dialog_frame(tab, css(".plate figure > svg"))
+      expect is_in_dialog_frame(tab, css(".plate figure > svg > *"))
       if width > height { expect is_in_dialog_frame(tab, css(".plate hgroup")) }
       wait(1s)
       tab.scroll_by(css(".plate"), 0.0, 2000.0)
