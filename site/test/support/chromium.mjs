@@ -75,6 +75,13 @@ function connect(browser) {
   };
 }
 
+function findButton(label) {
+  const buttons = [...document.querySelectorAll("button")];
+  const button = buttons.find((it) => (it.ariaLabel ?? it.textContent.trim()) === label);
+  if (!button) throw new Error(`there's no button "${label}"`);
+  return button;
+}
+
 class Tab {
   constructor(address, send) {
     this.address = address;
@@ -91,6 +98,11 @@ class Tab {
 
     if (exceptionDetails) throw new Error(exceptionDetails.exception.description);
     return result.value;
+  }
+
+  // The same, for a function that's first given the button with this label.
+  runOn(label, code, ...values) {
+    return this.run(`(label, ...rest) => (${code})((${findButton})(label), ...rest)`, label, ...values);
   }
 
   async load() {
@@ -122,22 +134,21 @@ class Tab {
     });
   }
 
+  async pointAt(point) {
+    await this.send("Input.dispatchMouseEvent", { type: "mouseMoved", ...point });
+  }
+
   // Scrolls to the button with this label and moves the pointer onto it. It fails if it's covered.
   async hover(label) {
-    const point = await this.run((label) => {
-      const button = [...document.querySelectorAll("button")].find(
-        (it) => (it.ariaLabel ?? it.textContent.trim()) === label,
-      );
-
-      if (!button) throw new Error(`there's no button "${label}"`);
+    const point = await this.runOn(label, (button) => {
       button.scrollIntoView({ block: "center" });
       const box = button.getBoundingClientRect();
       const [x, y] = [box.x + box.width / 2, box.y + box.height / 2];
-      if (!button.contains(document.elementFromPoint(x, y))) throw new Error(`"${label}" is covered`);
-      return { x, y };
-    }, label);
+      return button.contains(document.elementFromPoint(x, y)) && { x, y };
+    });
 
-    await this.send("Input.dispatchMouseEvent", { type: "mouseMoved", ...point });
+    if (!point) throw new Error(`"${label}" is covered`);
+    await this.pointAt(point);
     return point;
   }
 
