@@ -1,8 +1,9 @@
 #!/usr/bin/env node
 // A button's words stand out from its ground, by the colors that Chromium gives them.
 import assert from "node:assert/strict";
-import { test } from "node:test";
+import { describe, test } from "node:test";
 import { withTab } from "./support/chromium.mjs";
+import { onEveryScreen } from "./support/screens.mjs";
 
 const siteDataBlocked = { profile: { default_content_setting_values: { cookies: 2 } } };
 
@@ -68,3 +69,44 @@ test("with site data blocked, the warning can be read and dismissed, and play go
     await tab.click("Wait for tomorrow");
     assert.ok(await shows("Morning 2 of 12"));
   }));
+
+// Checks each button that can be pressed, unless it's among those that have been `checked`.
+async function expectAllLegible(tab, checked = new Set()) {
+  const labels = await tab.run(() =>
+    [...(document.querySelector("dialog") ?? document).querySelectorAll("button")]
+      .filter((button) => button.checkVisibility() && !button.matches(":disabled, [aria-disabled=true]"))
+      .map((button) => button.ariaLabel ?? button.textContent.trim()),
+  );
+
+  assert.ok(labels.length > 0);
+  for (const label of labels) {
+    // A button may change its look from one screen to another.
+    const look = label + (await tab.runOn(label, (it) => [it.className, it.ariaSelected]));
+    if (!checked.has(look)) await expectLegible(tab, label);
+    checked.add(look);
+  }
+}
+
+describe("every button can be read", { concurrency: 2 }, () => {
+  for (const scheme of ["light", "dark"]) {
+    test(`on every screen and dialog, on a device that's ${scheme}`, () =>
+      withTab({}, async (tab) => {
+        await tab.setColorScheme(scheme);
+        const checked = new Set();
+        await onEveryScreen(tab, () => expectAllLegible(tab, checked));
+        await tab.resumeAfter(Array(11).fill("wait"));
+        for (const opener of ["How to play", "New flood", "End the season", "Plate I: Nile acacia"]) {
+          await tab.load();
+          await tab.click(opener);
+          await expectAllLegible(tab);
+        }
+      }));
+
+    test(`with site data blocked, on a device that's ${scheme}`, () =>
+      withTab(siteDataBlocked, async (tab) => {
+        await tab.setColorScheme(scheme);
+        await tab.click("Take up the rope");
+        await expectAllLegible(tab);
+      }));
+  }
+});
