@@ -100,6 +100,9 @@ On a phone, the plates are a low strip just below the map. A plate, like any dia
 top in any window, and Tab goes to "Put it back". A question's answers stay in view while its words
 scroll.
 
+If the browser won't save the game, a warning says so, and you can dismiss it and play on. It's
+tested that every button that can be pressed, that one included, has a contrast of at least 4.5 to 1.
+
 ## The rules that it keeps
 
 The proofs cover the game's rules, in site/src/rules, and one thing about the page: that it asks

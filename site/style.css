@@ -60,6 +60,7 @@ h2 {
 }
 
 button:where(:not(.primary, .plain, .ghost, .link, .danger, [role=tab], th *)) {
+  color: var(--ink);
   background: var(--sheet);
   border: 1px solid var(--faded);
 
