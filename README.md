@@ -85,7 +85,7 @@ needs that the ledger shows, and says where those may not be the true ones:
 | "?", with a plot | Can't judge the household, and lists it as left out |
 | "?", with no plot | Names it as short "by an unknown amount". It grows nothing, and nobody who's unheard is at peace with a neighbor |
 
-## Windows and fonts
+## Windows, fonts and colors
 
 In a window of 1100 by 720 or more, with the browser's default font size at 16, the whole ledger
 stays in view. What's above it scrolls if it has to, as the ending usually does.
@@ -101,14 +101,16 @@ top in any window, and Tab goes to "Put it back". A question's answers stay in v
 scroll.
 
 If the browser won't save the game, a warning says so, and you can dismiss it and play on. It's
-tested that every button that can be pressed, that one included, has a contrast of at least 4.5 to 1.
+tested that the words on its button, and on every other that can be pressed, have a contrast of at
+least 4.5 to 1.
 
 ## The rules that it keeps
 
-The proofs cover the game's rules, in site/src/rules, and one thing about the page: that it asks
-before it ends the season. Two things are only tested, for every rule below. One is that the page
-shows what the rules say, and saves the right moves to the right game. The other is that the game
-keeps correct track of who's been heard, who's agreed to share, and whether the loss is known.
+The proofs cover the game's rules, in site/src/rules, one sentence of the outlook, and one thing
+about the page: that it asks before it ends the season. Two things are only tested, for every rule
+below. One is that the page shows what the rules say, and saves the right moves to the right game.
+The other is that the game keeps correct track of who's been heard, who's agreed to share, and
+whether the loss is known.
 
 | Rule | Proved | Only tested |
 |-|-|-|

@@ -9,7 +9,8 @@ const laptops = [[1100, 720], [1280, 720], [1366, 768], [1440, 900]];
 
 function withFont(size, steps) {
   return withTab({ webkit: { webprefs: { default_font_size: size } } }, async (tab) => {
-    assert.equal(await tab.run(() => getComputedStyle(document.documentElement).fontSize), `${size}px`);
+    const font = await tab.run(() => getComputedStyle(document.documentElement).fontSize);
+    assert.equal(font, `${size}px`);
     await steps(tab);
   });
 }
@@ -41,7 +42,8 @@ for (const size of [16, 20, 24]) {
         const legend = await boxOf(tab, ".legend li:last-child");
         const nebet = await boxOf(tab, ".remark .portrait");
         assert.ok(legend.right <= nebet.left, `the legend runs into Nebet ${at}`);
-        assert.equal(await tab.run(() => (scrollBy(100, 0), scrollX)), 0, `it scrolls sideways ${at}`);
+        await tab.run(() => scrollBy(100, 0));
+        assert.equal(await tab.run(() => scrollX), 0, `the page scrolls sideways ${at}`);
         await tab.hover("Hear Ipuy");
         assert.equal(await tab.run(rowsInView, size > 16), 6, `the ledger is out of reach ${at}`);
       }

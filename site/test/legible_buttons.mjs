@@ -6,6 +6,7 @@ import { withTab } from "./support/chromium.mjs";
 import { onEveryScreen } from "./support/screens.mjs";
 
 const siteDataBlocked = { profile: { default_content_setting_values: { cookies: 2 } } };
+const dialogOpeners = ["How to play", "New flood", "End the season", "Plate I: Nile acacia"];
 
 // The least contrast of any words on this button, as WCAG reckons it.
 function contrastOf(button) {
@@ -29,8 +30,9 @@ function contrastOf(button) {
     return 0.2126 * red + 0.7152 * green + 0.0722 * blue;
   }
 
-  const hasWords = (part) => [...part.childNodes].some((it) => it instanceof Text && it.data.trim());
-  const ratios = [button, ...button.querySelectorAll(":not(svg *)")].filter(hasWords).map((part) => {
+  const isWords = (node) => node instanceof Text && node.data.trim() !== "";
+  const parts = [button, ...button.querySelectorAll(":not(svg *)")];
+  const ratios = parts.filter((part) => [...part.childNodes].some(isWords)).map((part) => {
     paintGround(part);
     const ground = luminance() + 0.05;
     paint(getComputedStyle(part).color);
@@ -74,8 +76,8 @@ test("with site data blocked, the warning can be read and dismissed, and play go
 async function expectAllLegible(tab, checked = new Set()) {
   const labels = await tab.run(() =>
     [...(document.querySelector("dialog") ?? document).querySelectorAll("button")]
-      .filter((button) => button.checkVisibility() && !button.matches(":disabled, [aria-disabled=true]"))
-      .map((button) => button.ariaLabel ?? button.textContent.trim()),
+      .filter((it) => it.checkVisibility() && !it.matches(":disabled, [aria-disabled=true]"))
+      .map((it) => it.ariaLabel ?? it.textContent.trim()),
   );
 
   assert.ok(labels.length > 0);
@@ -95,7 +97,7 @@ describe("every button can be read", { concurrency: 2 }, () => {
         const checked = new Set();
         await onEveryScreen(tab, () => expectAllLegible(tab, checked));
         await tab.resumeAfter(Array(11).fill("wait"));
-        for (const opener of ["How to play", "New flood", "End the season", "Plate I: Nile acacia"]) {
+        for (const opener of dialogOpeners) {
           await tab.load();
           await tab.click(opener);
           await expectAllLegible(tab);

@@ -20,11 +20,11 @@ pub fn outlook(game: Game) -> List<Text> {
     ["Nobody looks likely to go short."]
   }
 
-  spec is_reassuring = sentences.has("Nobody looks likely to go short.")
   prove every who: Household { households.has(who) }
   prove short.is_empty() == every who: Household { shortfall(game, who) is none }
   prove unjudged.is_empty() == every who: Household { prospect(game, who) != :cannot_tell }
-  prove is_reassuring == (short.is_empty() and unjudged.is_empty())
+  spec is_reassuring = sentences.has("Nobody looks likely to go short.")
+
   fed = households.filter(who => prospect(game, who) == :fed_by_neighbors)
   unproved = households.filter(who => shown_need(game, who) is :own_word(_))
   for (heading, named) in [

@@ -102,7 +102,8 @@ class Tab {
 
   // The same, for a function that's first given the button with this label.
   runOn(label, code, ...values) {
-    return this.run(`(label, ...rest) => (${code})((${findButton})(label), ...rest)`, label, ...values);
+    const onButton = `(label, ...rest) => (${code})((${findButton})(label), ...rest)`;
+    return this.run(onButton, label, ...values);
   }
 
   async load() {
@@ -122,6 +123,11 @@ class Tab {
   async resize(width, height) {
     const metrics = { width, height, deviceScaleFactor: 1, mobile: false };
     await this.send("Emulation.setDeviceMetricsOverride", metrics);
+    await this.run(async ({ width, height }) => {
+      while (innerWidth !== width || innerHeight !== height) {
+        await new Promise(requestAnimationFrame);
+      }
+    }, metrics);
   }
 
   // Motion is always reduced, so that nothing is measured partway through an animation.
@@ -153,9 +159,9 @@ class Tab {
   }
 
   async click(label) {
-    const point = await this.hover(label);
+    const press = { ...(await this.hover(label)), button: "left", clickCount: 1 };
     for (const type of ["mousePressed", "mouseReleased"]) {
-      await this.send("Input.dispatchMouseEvent", { type, ...point, button: "left", clickCount: 1 });
+      await this.send("Input.dispatchMouseEvent", { type, ...press });
     }
 
     await this.run(() => new Promise(requestAnimationFrame));
