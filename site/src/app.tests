@@ -1,7 +1,7 @@
 import test_tabs { css, open_tab, role }
-import ./playing { hear, ledger, pass_mornings, resume_after, stake, start, start_flood }
+import ./page_helpers { hear, ledger, pass_mornings, resume_after, stake, start, start_flood }
 import ./rules/land { Boundary }
-import ./rules/plays { stake_and_rule, waits }
+import ./rules/move_helpers { stake_and_rule, waits }
 
 with test_tabs
 

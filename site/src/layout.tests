@@ -1,8 +1,10 @@
 import test_tabs { BrowserTab, css, open_tab, role }
-import ./playing { hear, is_in_dialog_frame, pass_mornings, resume_after, stake, take_up_quarrel }
+import ./page_helpers {
+  hear, is_in_dialog_frame, pass_mornings, resume_after, stake, take_up_quarrel,
+}
 import ./rules/game { Move }
 import ./rules/land { Boundary }
-import ./rules/plays { every_dig, four_a_morning, old_knots, stake_and_rule, waits }
+import ./rules/move_helpers { every_dig, four_a_morning, old_knots, stake_and_rule, waits }
 
 with test_tabs
 
@@ -84,7 +86,7 @@ test "every dialog opens at its top in any window, and the keyboard reaches its 
   tab = resume_after(every_dig() + waits(1))
   tab.set_reduced_motion(true)
   tab.resize(width, height)
-  plates = playing.buttons(tab).filter(label => label.starts_with("Plate "))
+  plates = page_helpers.buttons(tab).filter(label => label.starts_with("Plate "))
   expect plates.size == 16
   var dialogs: List<(Text, Str)> = [
     ("How to play", "Back to the mud"),

@@ -1,5 +1,5 @@
 import test_tabs { css, role }
-import ./playing { buttons, hear, pass_mornings, start, start_flood, take_rope }
+import ./page_helpers { buttons, hear, pass_mornings, start, start_flood, take_rope }
 
 with test_tabs
 

@@ -1,6 +1,6 @@
 import test_tabs { BrowserTab, css, open_tab, role }
-import ./playing { buttons, hear, ledger, pass_mornings, resume_after, rule, start }
-import ./rules/plays { line_a_day, old_knots, waits }
+import ./page_helpers { buttons, hear, ledger, pass_mornings, resume_after, rule, start }
+import ./rules/move_helpers { line_a_day, old_knots, waits }
 
 with test_tabs
 

@@ -1,5 +1,5 @@
 import test_tabs { BrowserTab, css }
-import ../playing { hear, measure, pass_mornings, start, start_flood }
+import ../page_helpers { hear, measure, pass_mornings, start, start_flood }
 import ../rules/finds { Specimen }
 import ../rules/land { Boundary, Household }
 import ../rules/village { Village }

@@ -1,5 +1,5 @@
 import test_tabs { css }
-import ../playing { pass_mornings, start }
+import ../page_helpers { pass_mornings, start }
 
 with test_tabs
 

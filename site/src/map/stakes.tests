@@ -1,5 +1,5 @@
 import test_tabs { BrowserTab, css }
-import ../playing { start, take_rope }
+import ../page_helpers { start, take_rope }
 
 with test_tabs
 

@@ -1,5 +1,5 @@
 import ./game { replay }
-import ./plays { line_a_day, old_knots }
+import ./move_helpers { line_a_day, old_knots }
 
 fn ending_of(knots: [(Int, Int)]) -> Ending {
   game = replay(1, line_a_day(knots))

@@ -3,7 +3,7 @@
 import ./ending { Ending, ending }
 import ./game { replay }
 import ./land { Boundary, Dike, Household, Line, narrowest_plot }
-import ./plays { line_a_day }
+import ./move_helpers { line_a_day }
 import ./village { Seed, Village, last_seed }
 
 // The five lines that a player means to stake.

@@ -4,7 +4,7 @@ import codec
 import sha256 { Sha256 }
 import ./game { replay }
 import ./land { Boundary, Line }
-import ./plays { story_of, waits }
+import ./move_helpers { story_of, waits }
 import ./village { Seed, last_seed }
 
 fn knots(lines: [Line]) -> Text { lines.map(line => "{line.north}/{line.south}").join(" ") }

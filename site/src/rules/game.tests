@@ -1,5 +1,5 @@
 import ./finds { Specimen }
-import ./plays { old_knots, stakes, waits }
+import ./move_helpers { old_knots, stakes, waits }
 
 fn specimens(game: Game) -> List<Specimen> { game.finds().map(find => find.specimen) }
 

@@ -1,7 +1,7 @@
 // In flood 1 the true needs, from Ipuy to Merit, are 45, 52, 48, 57, 60 and 81.
 import ./ending { ending }
 import ./game { replay }
-import ./plays { old_knots, stake_and_rule, waits }
+import ./move_helpers { old_knots, stake_and_rule, waits }
 
 // The first three lines are the old ones.
 fn sealed(

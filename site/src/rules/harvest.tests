@@ -1,5 +1,5 @@
 import ./game { Move, replay }
-import ./plays { line_a_day, old_knots, stakes, waits }
+import ./move_helpers { line_a_day, old_knots, stakes, waits }
 
 test "high ground dries first" {
   expect Household.all.map(household => moisture(household, 1)) == [100, 100, 100, 100, 100, 100]

@@ -3,7 +3,7 @@ import ./finds { Specimen, season }
 import ./game { Game, Move, replay }
 import ./harvest { moisture, sacks, sown_on }
 import ./land { Boundary, Dike, Household }
-import ./plays { stakes, waits }
+import ./move_helpers { stakes, waits }
 import ./shelf { Plate, plates }
 import ./village { Seed }
 

@@ -1,5 +1,5 @@
 import ./game { replay }
-import ./plays { waits }
+import ./move_helpers { waits }
 
 test "proving the channel doesn't show Merit's need while the old bank is still under water" {
   var early_proofs = 0

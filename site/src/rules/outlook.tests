@@ -4,7 +4,7 @@ import ./game { Move, replay }
 import ./giving { sacks_kept }
 import ./harvest { sacks_needed }
 import ./land { Boundary }
-import ./plays {
+import ./move_helpers {
   four_a_morning, hearings, line_a_day, old_knots, ruling, stake_and_prove, stake_and_rule, stakes,
   story_of, waits,
 }

@@ -1,6 +1,6 @@
 import ./game { Move, replay }
 import ./land { Household }
-import ./plays { hearings, ruling, story_of, waits }
+import ./move_helpers { hearings, ruling, story_of, waits }
 import ./village { Seed, Village, last_seed }
 
 test "each quarrel has one story for each neighbor" {

@@ -1,5 +1,5 @@
 import ./game { replay }
-import ./plays { waits }
+import ./move_helpers { waits }
 import ./village { Seed }
 
 test "a measured sign always tells the lie from a fond memory" (seed: Seed, boundary: Boundary) {

@@ -1,5 +1,5 @@
 import ./game { Move, replay }
-import ./plays { hearings, ruling, stakes, waits }
+import ./move_helpers { hearings, ruling, stakes, waits }
 
 test "proving a line brings both neighbors' hopes down to it" {
   var game = replay(1, waits(3))

@@ -1,8 +1,8 @@
 // The story's words have to be true of the game as it was played.
 import test_tabs { BrowserTab, css, role }
-import ../playing { hear, pass_mornings, rule, stake, start, wade_out }
+import ../page_helpers { hear, pass_mornings, rule, stake, start, wade_out }
 import ../rules/land { Boundary }
-import ../rules/plays { old_knots }
+import ../rules/move_helpers { old_knots }
 
 with test_tabs
 

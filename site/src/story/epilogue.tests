@@ -1,6 +1,6 @@
 import ../rules/ending { ending }
 import ../rules/game { Move, replay }
-import ../rules/plays { line_a_day, stakes, waits }
+import ../rules/move_helpers { line_a_day, stakes, waits }
 import ../rules/village { Seed }
 
 type Width = Int where 4 <= it <= 14

@@ -1,5 +1,5 @@
 import ../rules/game { Move, replay }
-import ../rules/plays { waits }
+import ../rules/move_helpers { waits }
 
 fn daybook(moves: [Move]) -> List<Text> {
   game = replay(1, moves)

@@ -8,7 +8,7 @@ import ../rules/game { Game, Move }
 import ../rules/giving { gifts }
 import ../rules/harvest { sacks, sacks_needed }
 import ../rules/land { Boundary, Dike, Household, Side }
-import ../rules/plays { stakes, story_of, waits }
+import ../rules/move_helpers { stakes, story_of, waits }
 import ../rules/shelf { plates }
 import ./captions { caption }
 import ./epilogue { aftermath, farewell, fate, tale }

@@ -1,9 +1,9 @@
 // Nothing gives away who's in the wrong before that quarrel's own dig or ruling.
 import test_tabs { css }
-import ../playing { ledger, resume_after, take_up_quarrel }
+import ../page_helpers { ledger, resume_after, take_up_quarrel }
 import ../rules/game { Move, replay }
 import ../rules/land { Boundary, Household }
-import ../rules/plays { four_a_morning, hearings, story_of, waits }
+import ../rules/move_helpers { four_a_morning, hearings, story_of, waits }
 import ../rules/quarrel { Story }
 import ../rules/shelf { plates }
 import ../rules/trust { reasons }

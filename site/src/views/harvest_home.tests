@@ -1,7 +1,7 @@
 import test_tabs { BrowserTab, css }
-import ../playing { ledger, pass_mornings, resume_after, rule, stake, start, start_flood }
+import ../page_helpers { ledger, pass_mornings, resume_after, rule, stake, start, start_flood }
 import ../rules/land { Boundary }
-import ../rules/plays { old_knots, stake_and_rule, waits }
+import ../rules/move_helpers { old_knots, stake_and_rule, waits }
 
 with test_tabs
 

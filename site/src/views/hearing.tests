@@ -1,5 +1,5 @@
 import test_tabs { css, role, wait }
-import ../playing { hear, pass_mornings, start }
+import ../page_helpers { hear, pass_mornings, start }
 
 with test_tabs
 

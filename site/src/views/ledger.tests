@@ -1,5 +1,5 @@
 import test_tabs { css, open_tab }
-import ../playing { hear, ledger, measure, pass_mornings, stake, start, wade_out }
+import ../page_helpers { hear, ledger, measure, pass_mornings, stake, start, wade_out }
 
 with test_tabs
 

@@ -1,5 +1,5 @@
 import test_tabs
-import ../playing { start }
+import ../page_helpers { start }
 
 with test_tabs
 

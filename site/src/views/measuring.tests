@@ -1,5 +1,5 @@
 import test_tabs { css, role }
-import ../playing { hear, measure, pass_mornings, start }
+import ../page_helpers { hear, measure, pass_mornings, start }
 
 with test_tabs
 

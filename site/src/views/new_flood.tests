@@ -1,5 +1,5 @@
 import test_tabs { css }
-import ../playing { hear, is_in_dialog_frame, pass_mornings, stake, start, start_flood }
+import ../page_helpers { hear, is_in_dialog_frame, pass_mornings, stake, start, start_flood }
 
 with test_tabs
 

@@ -1,7 +1,9 @@
 import test_tabs { css, wait }
-import ../playing { dig, is_in_dialog_frame, measure, pass_mornings, resume_after, start, wade_out }
+import ../page_helpers {
+  dig, is_in_dialog_frame, measure, pass_mornings, resume_after, start, wade_out,
+}
 import ../rules/land { Boundary }
-import ../rules/plays { every_dig, story_of }
+import ../rules/move_helpers { every_dig, story_of }
 
 with test_tabs
 

@@ -1,7 +1,7 @@
 import test_tabs { BrowserTab, css, role }
-import ../playing { dig, hear, ledger, measure, pass_mornings, resume_after, rule }
+import ../page_helpers { dig, hear, ledger, measure, pass_mornings, resume_after, rule }
 import ../rules/land { Boundary, Household }
-import ../rules/plays {
+import ../rules/move_helpers {
   every_stake, four_a_morning, hearings, line_a_day, old_knots, ruling, stake_and_prove,
   stake_and_rule, waits,
 }

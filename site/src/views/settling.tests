@@ -1,5 +1,7 @@
 import test_tabs { css, role }
-import ../playing { dig, hear, ledger, measure, pass_mornings, rule, stake, start, take_up_quarrel }
+import ../page_helpers {
+  dig, hear, ledger, measure, pass_mornings, rule, stake, start, take_up_quarrel,
+}
 
 with test_tabs
 

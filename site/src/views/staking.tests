@@ -1,5 +1,5 @@
 import test_tabs { css, role }
-import ../playing { hear, measure, pass_mornings, stake, start, take_rope }
+import ../page_helpers { hear, measure, pass_mornings, stake, start, take_rope }
 
 with test_tabs
 

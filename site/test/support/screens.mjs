@@ -1,5 +1,5 @@
 // Every screen of the game but its dialogs, each as full as it gets. Flood 1's truth is in
-// src/rules/plays.tests.
+// src/rules/move_helpers.tests.
 const oldLines = {
   hedge: [10, 9],
   path: [21, 20],

@@ -1,4 +1,5 @@
-// Moves for tests to build games from. Most tests play flood 1, whose truth is this:
+// Helpers that make lists of moves, to replay or to save. There are no tests here.
+// ../page_helpers.tests has those that play on the page. Most tests play flood 1, whose truth is:
 //
 //   edge        hedge  path   flax   ditch  channel  bank   old bank
 //   north       10     21     32     42     56       64     74

@@ -1,4 +1,5 @@
-// Steps that the page tests share. Most play flood 1, whose truth is in rules/plays.tests.
+// Helpers that press the page's buttons and read what it shows. There are no tests here.
+// rules/move_helpers.tests has those that need no page, and the truth of flood 1.
 import json { Json }
 import test_tabs { BrowserTab, css, open_tab, role }
 import ./rules/game { Move }
