@@ -1,10 +1,11 @@
 import test_tabs { BrowserTab, css, open_tab, role }
 import ./page_helpers {
-  hear, is_in_dialog_frame, pass_mornings, resume_after, stake, take_up_quarrel,
+  hear, is_in_dialog_frame, pass_mornings, resume_after, seal, stake_lines, take_up_quarrel,
 }
-import ./rules/game { Move }
 import ./rules/land { Boundary }
-import ./rules/move_helpers { every_dig, four_a_morning, old_knots, stake_and_rule, waits }
+import ./rules/move_helpers {
+  every_dig, four_a_morning, measurings, old_knots, stake_and_rule, waits,
+}
 
 with test_tabs
 
@@ -30,10 +31,7 @@ test "on a laptop, the whole ledger shows beside every screen of the game" {
   expect_whole_ledger(tab)
   tab.click("Take up the rope")
   hear(tab, "Merit")
-  for index, (north, south) in old_knots {
-    stake(tab, Boundary.all[index].title, north, south)
-    pass_mornings(tab, 1)
-  }
+  stake_lines(tab, old_knots, a_morning: 1)
 
   // The desk is at its fullest on morning 8, with the news of the river and the offer to seal.
   pass_mornings(tab, 2)
@@ -42,8 +40,7 @@ test "on a laptop, the whole ledger shows beside every screen of the game" {
     expect_whole_ledger(tab)
   }
 
-  tab.click("Seal the survey")
-  tab.click("Go to the harvest")
+  seal(tab)
   expect_whole_ledger(tab)
   tab.click("Nebet's daybook")
   expect_whole_ledger(tab)
@@ -54,7 +51,7 @@ test "on a laptop, the whole ledger shows beside every screen of the game" {
 
 test "the whole ledger shows beside a quarrel with a warning and speeches, and an ending with gifts" {
   set_time_limit(300s)
-  proofs = four_a_morning(Boundary.all.map(boundary => Move.work(:measure(boundary))))
+  proofs = four_a_morning(measurings(Boundary.all))
   tab = resume_after(stake_and_rule(old_knots, Boundary.all) + waits(2) + proofs)
   tab.set_reduced_motion(true)
   for boundary in Boundary.all {
@@ -63,8 +60,7 @@ test "the whole ledger shows beside a quarrel with a warning and speeches, and a
     expect_whole_ledger(tab)
   }
 
-  tab.click("Seal the survey")
-  tab.click("Go to the harvest")
+  seal(tab)
   expect_whole_ledger(tab)
 }
 

@@ -3,6 +3,7 @@
 import json { Json }
 import test_tabs { BrowserTab, css, open_tab, role }
 import ./rules/game { Move }
+import ./rules/land { Boundary }
 
 pub fn start() -> BrowserTab {
   tab = open_tab("/")
@@ -60,6 +61,21 @@ pub fn stake(tab: BrowserTab, boundary: Str, north: Int, south: Int) {
     tab.type("Knot on the {dike} dike", "{knot}")
     tab.click("Drive the {dike} stake")
   }
+}
+
+// Stakes lines from the desert down, and waits for tomorrow each time that `a_morning` are in.
+pub fn stake_lines(tab: BrowserTab, knots: [(Int, Int)], a_morning: Int = 2) {
+  for index, (north, south) in knots {
+    expect not tab.is_visible("Seal the survey")
+    stake(tab, Boundary.all[index].title, north, south)
+    if (index + 1) % a_morning == 0 { pass_mornings(tab, 1) }
+  }
+}
+
+// Presses a button that ends the season, and says yes to its question.
+pub fn seal(tab: BrowserTab, button: Str = "Seal the survey") {
+  tab.click(button)
+  tab.click("Go to the harvest")
 }
 
 pub fn take_up_quarrel(tab: BrowserTab, boundary: Str) {

@@ -1,5 +1,5 @@
 import test_tabs { BrowserTab, css }
-import ../page_helpers { hear, measure, pass_mornings, start, start_flood }
+import ../page_helpers { hear, measure, pass_mornings, seal, start, start_flood }
 import ../rules/finds { Specimen }
 import ../rules/land { Boundary, Household }
 import ../rules/village { Village }
@@ -88,8 +88,7 @@ test "in other floods too, every sign stands on the old line that's drawn at the
   seed = each(2, 4, 9, 9999)
   tab = start_flood(seed)
   pass_mornings(tab, 11)
-  tab.click("End the season")
-  tab.click("Go to the harvest")
+  seal(tab, button: "End the season")
   for specimen in Specimen.all {
     (north_y, south_y) = drawn_edge(tab, specimen.edge)
     truth = Village(seed).old_lines[specimen.edge]

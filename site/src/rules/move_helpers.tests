@@ -41,6 +41,10 @@ pub fn hearings(households: [Household]) -> List<Move> {
   households.map(who => Move.work(:hear(who)))
 }
 
+pub fn measurings(boundaries: [Boundary]) -> List<Move> {
+  boundaries.map(boundary => Move.work(:measure(boundary)))
+}
+
 // A quarrel's true story, found out as a player could: by ruling on it in another game.
 pub fn story_of(seed: Seed, boundary: Boundary) -> Story {
   game = replay(seed, hearings(boundary.neighbors()) + [:work(:rule(boundary, :inland))])
@@ -71,7 +75,12 @@ pub fn four_a_morning(work: [Move]) -> List<Move> {
   moves
 }
 
-// Drives the stakes, four a morning, and then hears everyone and makes the rulings.
+// Drives the stakes and then hears everyone, at four tasks a morning.
+pub fn stake_and_hear(knots: [(Int, Int)]) -> List<Move> {
+  four_a_morning(every_stake(knots) + hearings(Household.all))
+}
+
+// The same, and then makes the rulings.
 pub fn stake_and_rule(
   knots: [(Int, Int)],
   rightly: [Boundary],
@@ -84,7 +93,7 @@ pub fn stake_and_rule(
 // Drives the stakes, hears everyone and proves every line, so that all six needs are known. That
 // leaves three tasks on the ninth morning.
 pub fn stake_and_prove(knots: [(Int, Int)]) -> List<Move> {
-  moves = stake_and_rule(knots, [])
-  proofs = four_a_morning(Boundary.all.map(boundary => Move.work(:measure(boundary))))
+  moves = stake_and_hear(knots)
+  proofs = four_a_morning(measurings(Boundary.all))
   moves + waits(7 - moves.count(move => move == :wait)) + proofs
 }

@@ -5,8 +5,8 @@ import ./giving { sacks_kept }
 import ./harvest { sacks_needed }
 import ./land { Boundary }
 import ./move_helpers {
-  four_a_morning, hearings, line_a_day, old_knots, ruling, stake_and_prove, stake_and_rule, stakes,
-  story_of, waits,
+  four_a_morning, hearings, line_a_day, measurings, old_knots, ruling, stake_and_hear,
+  stake_and_prove, stake_and_rule, stakes, story_of,
 }
 import ./village { Seed, Village }
 
@@ -31,7 +31,7 @@ test "a household with no plot grows nothing, whatever the ledger forecasts" {
 
 test "a household's own word stands in for its need, as a taker and as a giver" {
   // Merit grows 62 and says 91. Kawit grows 98 and says 96, though she could spare 38.
-  expect prospects(stake_and_rule(old_knots, []))[4..] == [:has_enough, :short(29)]
+  expect prospects(stake_and_hear(old_knots))[4..] == [:has_enough, :short(29)]
   expect prospects(stake_and_rule(old_knots, [:channel]))[4..] == [:has_enough, :short(27)]
 }
 
@@ -48,7 +48,7 @@ type Verdict = right | wrong | unspoken
 data Plan { slips: (Slip, Slip)?, verdict: Verdict, is_dug: Bool }
 
 fn season_of(seed: Seed, plans: [Plan], heard: [Household], measured: [Boundary]) -> Game {
-  var early = hearings(heard), late = measured.map(boundary => Move.work(:measure(boundary)))
+  var early = hearings(heard), late = measurings(measured)
   for index, boundary in Boundary.all {
     (plan, truth) = (plans[index], Village(seed).old_lines[boundary.edge])
     if plan.slips is some((north, south)) {

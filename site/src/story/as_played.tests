@@ -1,22 +1,14 @@
 // The story's words have to be true of the game as it was played.
-import test_tabs { BrowserTab, css, role }
-import ../page_helpers { hear, pass_mornings, rule, stake, start, wade_out }
-import ../rules/land { Boundary }
+import test_tabs { css, role }
+import ../page_helpers { hear, pass_mornings, rule, seal, stake_lines, start, wade_out }
 import ../rules/move_helpers { old_knots }
 
 with test_tabs
 
-fn stake_in_haste(tab: BrowserTab, knots: [(Int, Int)]) {
-  for index, (north, south) in knots {
-    stake(tab, Boundary.all[index].title, north, south)
-    if index % 2 == 1 { pass_mornings(tab, 1) }
-  }
-}
-
 test "the flax's plate doesn't say that nobody has sown, with six plots sown" {
   set_time_limit(120s)
   tab = start()
-  stake_in_haste(tab, old_knots)
+  stake_lines(tab, old_knots)
   pass_mornings(tab, 1)
   expect tab.is_visible("Morning 4 of 12") and tab.count(css(".crop")) == 6
   tab.click("Plate III: Stray flax")
@@ -38,9 +30,8 @@ test "Merit doesn't say that the tree can't be found, once it has been" {
 test "an ending doesn't say that the liar told you anything, if she never spoke" {
   set_time_limit(120s)
   tab = start()
-  stake_in_haste(tab, [(10, 9), (21, 20), (32, 29), (41, 43), (58, 56)])
-  tab.click("Seal the survey")
-  tab.click("Go to the harvest")
+  stake_lines(tab, [(10, 9), (21, 20), (32, 29), (41, 43), (58, 56)])
+  seal(tab)
   expect tab.texts(css(".ending h2")) == ["A Lie Takes Root"]
   tale = tab.texts(css(".tale"))[0]
   expect tale.starts_with("Kawit") and not tale.contains("told you")

@@ -8,7 +8,7 @@ import ../rules/game { Game, Move }
 import ../rules/giving { gifts }
 import ../rules/harvest { sacks, sacks_needed }
 import ../rules/land { Boundary, Dike, Household, Side }
-import ../rules/move_helpers { stakes, story_of, waits }
+import ../rules/move_helpers { measurings, stakes, story_of, waits }
 import ../rules/shelf { plates }
 import ./captions { caption }
 import ./epilogue { aftermath, farewell, fate, tale }
@@ -132,7 +132,7 @@ fn drifts(game: Game, boundaries: [Boundary]) -> List<Int> {
 fn any_moves(edit rng: Rng, game: Game) -> List<Move> {
   var others = waits(4) + [Move.work(:sound_river)]
   for _ in 0..2 {
-    others += Boundary.all.map(boundary => Move.work(:measure(boundary)))
+    others += measurings(Boundary.all)
     for boundary in Boundary.all {
       others += [:work(:dig(boundary)), :work(:rule(boundary, Side.all[rng.below(2)]))]
     }

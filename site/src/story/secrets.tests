@@ -3,7 +3,7 @@ import test_tabs { css }
 import ../page_helpers { ledger, resume_after, take_up_quarrel }
 import ../rules/game { Move, replay }
 import ../rules/land { Boundary, Household }
-import ../rules/move_helpers { four_a_morning, hearings, story_of, waits }
+import ../rules/move_helpers { four_a_morning, hearings, measurings, story_of, waits }
 import ../rules/quarrel { Story }
 import ../rules/shelf { plates }
 import ../rules/trust { reasons }
@@ -18,8 +18,7 @@ fn prying(spared: Boundary) -> List<Move> {
   var talk = [Move.work(:sound_river)] + hearings(Household.all)
   for who in Household.all { talk += [:work(:challenge(who)), :work(:ask_to_share(who))] }
   talk += others.map(boundary => Move.work(:rule(boundary, :inland)))
-  fieldwork = Boundary.all.map(boundary => Move.work(:measure(boundary)))
-    + others.map(boundary => Move.work(:dig(boundary)))
+  fieldwork = measurings(Boundary.all) + others.map(boundary => Move.work(:dig(boundary)))
   four_a_morning(talk) + waits(3) + four_a_morning(fieldwork)
 }
 
@@ -60,7 +59,7 @@ test "no sentence goes with just one of a quarrel's stories, until it's dug or r
 }
 
 fn quarrels_shown(flood: Int) -> List<Text> {
-  proofs = four_a_morning(Boundary.all.map(boundary => Move.work(:measure(boundary))))
+  proofs = four_a_morning(measurings(Boundary.all))
   tab = resume_after(four_a_morning(hearings(Household.all)) + waits(7) + proofs, flood: flood)
   var shown = ledger(tab, "Trust")
   for boundary in Boundary.all {

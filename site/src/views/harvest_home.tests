@@ -1,24 +1,17 @@
-import test_tabs { BrowserTab, css }
-import ../page_helpers { ledger, pass_mornings, resume_after, rule, stake, start, start_flood }
+import test_tabs { css }
+import ../page_helpers {
+  ledger, pass_mornings, resume_after, rule, seal, stake, stake_lines, start, start_flood,
+}
 import ../rules/land { Boundary }
-import ../rules/move_helpers { old_knots, stake_and_rule, waits }
+import ../rules/move_helpers { old_knots, stake_and_hear, stake_and_rule, waits }
 
 with test_tabs
-
-fn stake_a_line_a_day(tab: BrowserTab, knots: [(Int, Int)]) {
-  for index, (north, south) in knots {
-    expect not tab.is_visible("Seal the survey")
-    stake(tab, Boundary.all[index].title, north, south)
-    pass_mornings(tab, 1)
-  }
-}
 
 test "restoring the old lines leaves Merit with the whole loss" {
   set_time_limit(120s)
   tab = start()
-  stake_a_line_a_day(tab, old_knots)
-  tab.click("Seal the survey")
-  tab.click("Go to the harvest")
+  stake_lines(tab, old_knots, a_morning: 1)
+  seal(tab)
   expect tab.is_visible("The Letter of the Mud")
   expect tab.is_visible(
     "The river took 18 beds. The liar was Kawit. Beds lost by the honest: Merit 18."
@@ -38,9 +31,8 @@ test "restoring the old lines leaves Merit with the whole loss" {
 test "other stakes make another ending" {
   set_time_limit(120s)
   tab = start()
-  stake_a_line_a_day(tab, [(8, 8), (18, 17), (27, 25), (36, 38), (48, 47)])
-  tab.click("Seal the survey")
-  tab.click("Go to the harvest")
+  stake_lines(tab, [(8, 8), (18, 17), (27, 25), (36, 38), (48, 47)], a_morning: 1)
+  seal(tab)
   expect tab.is_visible("The Loss Divided") and tab.count(css(".hungry")) == 0
   expect tab.texts(css(".total")) == ["126 staked + 0 unclaimed = 126 beds of land"]
 }
@@ -48,9 +40,8 @@ test "other stakes make another ending" {
 test "a liar who gains across an honest line is a favorite, and no lie takes root" {
   set_time_limit(120s)
   tab = start()
-  stake_a_line_a_day(tab, [(10, 9), (21, 20), (32, 29), (39, 40), (56, 54)])
-  tab.click("Seal the survey")
-  tab.click("Go to the harvest")
+  stake_lines(tab, [(10, 9), (21, 20), (32, 29), (39, 40), (56, 54)], a_morning: 1)
+  seal(tab)
   expect tab.texts(css(".ending h2")) == ["A Friend with a Rope"]
   expect tab.has_text(css(".ending"), "Kawit came out with a good deal more.")
 }
@@ -63,9 +54,8 @@ test "a liar who's four beds ahead is named, and the loss isn't called divided" 
   )
 
   tab = start_flood(flood)
-  stake_a_line_a_day(tab, knots)
-  tab.click("Seal the survey")
-  tab.click("Go to the harvest")
+  stake_lines(tab, knots, a_morning: 1)
+  seal(tab)
   expect tab.texts(css(".ending h2")) == [heading]
   tale = tab.texts(css(".tale"))[0]
   expect tale.contains(liar) and not tale.contains("a good deal more")
@@ -84,8 +74,7 @@ test "the last morning warns of unstaked fields, which then grow nothing" {
   ]
   tab.click("Not yet")
   expect tab.is_visible("Morning 12 of 12")
-  tab.click("End the season")
-  tab.click("Go to the harvest")
+  seal(tab, button: "End the season")
   expect tab.is_visible("The Year of Sedge")
   expect ledger(tab, "Harvest") == ["0 / 81", "0 / 60", "0 / 57", "0 / 48", "0 / 52", "92 / 45"]
   expect tab.is_visible("One household asks for you next flood. It is a beginning.")
@@ -93,11 +82,10 @@ test "the last morning warns of unstaked fields, which then grow nothing" {
 
 test "peace on the channel feeds Merit, though no forecast said so" {
   set_time_limit(120s)
-  tab = resume_after(stake_and_rule(old_knots, []) + waits(1))
+  tab = resume_after(stake_and_hear(old_knots) + waits(1))
   rule(tab, "old channel", "Merit")
   expect ledger(tab, "Harvest")[..2] == ["62 / says 91", "98 / says 96"]
-  tab.click("Seal the survey")
-  tab.click("Go to the harvest")
+  seal(tab)
   expect tab.is_visible("The Letter of the Mud") and tab.is_visible("Kawit gave Merit 19 sacks.")
   expect tab.texts(css(".ledger h2 small")) == ["sacks grown + got − given / needed"]
   expect ledger(tab, "Harvest")

@@ -1,5 +1,5 @@
 import test_tabs { css, open_tab }
-import ../page_helpers { hear, ledger, measure, pass_mornings, stake, start, wade_out }
+import ../page_helpers { hear, ledger, measure, pass_mornings, seal, stake, start, wade_out }
 
 with test_tabs
 
@@ -44,8 +44,7 @@ test "the first screen gives away no need, and the harvest shows them all" {
   tab.click("Take up the rope")
   pass_mornings(tab, 11)
   expect ledger(tab, "Harvest")[0] == "≈67 / ?" and tab.count(css(".hungry")) == 0
-  tab.click("End the season")
-  tab.click("Go to the harvest")
+  seal(tab, button: "End the season")
   expect tab.texts(css(".hungry")) == ["0 / 81", "0 / 60", "0 / 57", "0 / 48", "0 / 52", "0 / 45"]
 }
 

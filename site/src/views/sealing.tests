@@ -1,5 +1,5 @@
 import test_tabs { BrowserTab, css, role }
-import ../page_helpers { dig, hear, ledger, measure, pass_mornings, resume_after, rule }
+import ../page_helpers { dig, hear, ledger, measure, pass_mornings, resume_after, rule, seal }
 import ../rules/land { Boundary, Household }
 import ../rules/move_helpers {
   every_stake, four_a_morning, hearings, line_a_day, old_knots, ruling, stake_and_prove,
@@ -64,8 +64,7 @@ test "the outlook follows rulings and a dig, and the harvest bears it out" {
   dig(tab, "old channel")
   expect ledger(tab, "Harvest")[..2] == ["58 / 81", "73 / 60"]
   expect_question(tab, [no_moving, "Likely to go short: Merit by 10 sacks, Userhat by 18 sacks."])
-  tab.click("Seal the survey")
-  tab.click("Go to the harvest")
+  seal(tab)
   expect tab.texts(css(".hungry")) == ["58 + 13 = 71 / 81", "39 / 57"]
 }
 
@@ -133,8 +132,7 @@ test "with nobody heard, the outlook is the same for stakes that starve and stak
   tab = resume_after(four_a_morning(every_stake(knots)))
   everyone = "Merit, Kawit, Userhat, Senet, Nakht, Ipuy"
   expect_question(tab, [no_moving, cannot_tell, "{left_out}: {everyone}."])
-  tab.click("Seal the survey")
-  tab.click("Go to the harvest")
+  seal(tab)
   expect tab.count(css(".hungry")) == hungry
 }
 
