@@ -1,5 +1,7 @@
-import test_tabs { css, open_tab, role }
-import ./page_helpers { hear, ledger, pass_mornings, resume_after, stake, start, start_flood }
+import test_tabs { css, open_tab }
+import ./page_helpers {
+  hear, ledger, pass_mornings, put_save, resume_after, save_after, save_of, stake, start,
+}
 import ./rules/land { Boundary }
 import ./rules/move_helpers { stake_and_rule, waits }
 
@@ -53,8 +55,7 @@ test "a yes to sealing is for the survey that was asked about, whatever another 
   first = start()
   pass_mornings(first, 11)
   first.click("End the season")
-  begun = `{"seed":` + each("1", "4") + `,"moves":[],"has_begun":true}`
-  first.store(:local, "season", begun, is_heard: false)
+  put_save(first, save_after([], flood: each(1, 4)), is_heard: false)
   first.click("Go to the harvest")
   expect first.is_visible("Morning 1 of 12") and open_tab("/").is_visible("Morning 1 of 12")
 }
@@ -62,11 +63,10 @@ test "a yes to sealing is for the survey that was asked about, whatever another 
 test "a damaged save starts over, and a forged move is ignored" {
   tab = start()
   stake(tab, "thorn hedge", 9, 12)
-  saved = tab.stored(:local, "season") else panic("nothing was saved")
-  tab.store(:local, "season", saved.replace("12", "9000"))
+  put_save(tab, save_of(tab).replace("12", "9000"))
   tab.reload()
   expect tab.count(css(".stake")) == 1
-  tab.store(:local, "season", "mud")
+  put_save(tab, "mud")
   tab.reload()
   tab.click("Take up the rope")
   expect tab.is_visible("Morning 1 of 12")

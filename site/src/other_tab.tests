@@ -1,5 +1,7 @@
 import test_tabs { css, role }
-import ./page_helpers { buttons, hear, pass_mornings, start, start_flood, take_rope }
+import ./page_helpers {
+  buttons, hear, pass_mornings, put_save, save_of, start, start_flood, take_rope,
+}
 
 with test_tabs
 
@@ -32,23 +34,23 @@ test "whatever was last pressed, another tab's new flood looks the same here as 
   set_time_limit(300s)
   other = start_flood(4)
   other.click(role(:tab, "Stake"))
-  begun = other.stored(:local, "season")
+  begun = save_of(other)
   pass_mornings(other, 8)
-  (later, expected) = (other.stored(:local, "season"), other.screen())
+  (later, expected) = (save_of(other), other.screen())
   other.close()
 
   tab = start_flood(1)
   hear(tab, "Ipuy")
   pass_mornings(tab, 11)
-  last_flood = tab.stored(:local, "season")
+  last_flood = save_of(tab)
   tab.click(role(:tab, "Stake"))
 
   // These two dialogs belong to no flood, so they stay open.
   for button in buttons(tab).filter(label => label != "How to play" and label != "New flood") {
-    tab.store(:local, "season", last_flood)
+    put_save(tab, last_flood)
     take_rope(tab, "thorn hedge")
     tab.click(button)
-    for save in [begun, later] { tab.store(:local, "season", save) }
+    for save in [begun, later] { put_save(tab, save) }
     expect (button, tab.count(css("dialog"))) == (button, 0)
     tab.click(role(:tab, "Stake"))
     expect (button, tab.screen()) == (button, expected)

@@ -22,12 +22,36 @@ pub fn start_flood(number: Int) -> BrowserTab {
 data Save { seed: Int, moves: List<Move>, has_begun: Bool }
 Save is Json
 
-// Opens a game in which these moves have been made already.
-pub fn resume_after(moves: List<Move>, flood: Int = 1) -> BrowserTab {
+// The save of a game in which these moves have been made.
+pub fn save_after(moves: List<Move>, flood: Int = 1) -> Text {
+  json.encode(Save { seed: flood, moves, has_begun: true })
+}
+
+pub fn save_of(tab: BrowserTab) -> Text {
+  tab.stored(:local, "season") else panic("nothing was saved")
+}
+
+// Replaces the save, as another tab would. If this one hasn't heard, it's left behind.
+pub fn put_save(tab: BrowserTab, save: Str?, is_heard: Bool = true) {
+  tab.store(:local, "season", save, is_heard: is_heard)
+}
+
+// Goes back to an earlier save, with no dialog open and this kind of work showing.
+pub fn rewind(tab: BrowserTab, save: Str, work: Str) {
+  tab.press("escape")
+  put_save(tab, save)
+  tab.click(role(:tab, work))
+}
+
+pub fn resume(save: Str) -> BrowserTab {
   tab = open_tab("/")
-  tab.store(:local, "season", json.encode(Save { seed: flood, moves, has_begun: true }))
+  put_save(tab, save)
   tab.reload()
   tab
+}
+
+pub fn resume_after(moves: List<Move>, flood: Int = 1) -> BrowserTab {
+  resume(save_after(moves, flood: flood))
 }
 
 pub fn pass_mornings(tab: BrowserTab, count: Int) {

@@ -1,6 +1,9 @@
-import test_tabs { BrowserTab, css, open_tab, role }
-import ./page_helpers { buttons, hear, ledger, pass_mornings, resume_after, rule, start }
-import ./rules/move_helpers { line_a_day, old_knots, waits }
+import test_tabs { BrowserTab, css, open_tab }
+import ./page_helpers {
+  buttons, hear, ledger, pass_mornings, put_save, resume, resume_after, rewind, rule, save_after,
+  save_of, start,
+}
+import ./rules/move_helpers { hearings, line_a_day, measurings, old_knots, waits }
 
 with test_tabs
 
@@ -13,9 +16,7 @@ const old_save = `{"seed":9999,"moves":[`
   + `],"has_begun":true}`
 
 test "an old save comes back in its own village, with every move's effect" {
-  tab = open_tab("/")
-  tab.store(:local, "season", old_save)
-  tab.reload()
+  tab = resume(old_save)
   expect tab.is_visible("Flood no. 9999") and tab.is_visible("The Year of Sedge")
   expect tab.has_text(css(".reckoning"), "The river took 15 beds. The liar was Senet.")
   expect ledger(tab, "Had") == ["29", "20", "25", "19", "23", "18"]
@@ -27,31 +28,16 @@ test "an old save comes back in its own village, with every move's effect" {
 }
 
 test "a saved dig and ruling come back, and forged ones are ignored" {
-  tab = open_tab("/")
-  (dig, ruling) = (`{"work":{"dig":"hedge"}}`, `{"work":{"rule":["hedge","riverward"]}}`)
-  moves: List<Text> = [
-    dig,
-    ruling.replace("riverward", "inland"),
-    `{"work":{"hear":"ipuy"}},{"work":{"hear":"nakht"}}`,
-    ruling,
-    ruling.replace("riverward", "inland"),
-    `"wait","wait","wait",{"work":{"measure":"hedge"}}`,
-    dig,
-    dig,
-  ]
-
-  tab.store(:local, "season", `{"seed":1,"has_begun":true,"moves":[` + moves.join(",") + `]}`)
-  tab.reload()
+  (dig, opposite) = (Move.work(:dig(:hedge)), Move.work(:rule(:hedge, :inland)))
+  rulings = [Move.work(:rule(:hedge, :riverward)), opposite]
+  first_morning = [dig, opposite] + hearings([:ipuy, :nakht]) + rulings
+  tab = resume_after(first_morning + waits(3) + measurings([:hedge]) + [dig, dig])
   expect tab.is_visible("6 of 16") and tab.is_visible("2 tasks left")
   expect ledger(tab, "Trust")[4..] == ["35", "70"]
-}
 
-fn save_of(tab: BrowserTab) -> Text { tab.stored(:local, "season") else panic("nothing was saved") }
-
-fn resume(tab: BrowserTab, save: Str, work: Str) {
-  tab.press("escape")
-  tab.store(:local, "season", save)
-  tab.click(role(:tab, work))
+  // These two moves are newer than `old_save`, and their names can't change either.
+  expect save_of(tab).contains(`{"work":{"dig":"hedge"}},{"work":{"rule":["hedge","inland"]}}`)
+  expect save_of(tab).contains(`{"work":{"rule":["hedge","riverward"]}}`)
 }
 
 // This goes from the last button to the first, since a button may replace those that follow it.
@@ -63,15 +49,15 @@ test "a double click on any button saves just what a single click does" {
   if work == "Quarrels" { hear(tab, "Nakht") }
   pass_mornings(tab, mornings)
   before = save_of(tab)
-  resume(tab, before, work)
+  rewind(tab, before, work)
   var moves = 0
   for button in reverse buttons(tab) {
-    resume(tab, before, work)
+    rewind(tab, before, work)
     tab.double_click(button)
     twice = save_of(tab)
     if twice == before { continue }
     moves += 1
-    tab.store(:local, "season", before)
+    put_save(tab, before)
     tab.click(button)
     expect (button, twice) == (button, save_of(tab))
   }
@@ -91,7 +77,7 @@ test "no key that's pressed over and over on any button erases the game or ends 
   tab = resume_after(moves)
   before = save_of(tab)
   for button in reverse buttons(tab) {
-    tab.store(:local, "season", before)
+    put_save(tab, before)
     tab.focus(button)
     for _ in 0..3 { tab.press(key) }
     after = json.decode<Saved>(save_of(tab))
@@ -103,9 +89,9 @@ test "no key that's pressed over and over on any button erases the game or ends 
 
 // The tab shows `shown`, and hasn't yet heard that another has saved `newer`.
 fn fall_behind(tab: BrowserTab, shown: Str?, newer: Str) {
-  tab.store(:local, "season", shown)
+  put_save(tab, shown)
   tab.reload()
-  tab.store(:local, "season", newer, is_heard: false)
+  put_save(tab, newer, is_heard: false)
 }
 
 test "a tab that's a morning behind doesn't end the season without asking" {
@@ -129,16 +115,14 @@ test "a tab that's still at the prologue joins the game, and doesn't erase it" {
 test "no button, and no yes that it asks for, changes a game that its tab isn't showing" {
   set_time_limit(300s)
   (work, mornings) = each(("Hear", 7), ("Measure", 3), ("Stake", 11))
-  tab = start()
-  hear(tab, "Ipuy")
-  pass_mornings(tab, mornings)
-  shown = save_of(tab)
-  hear(tab, "Merit")
-  newer = if each(true, false) { save_of(tab) } else { shown.replace(`"seed":1`, `"seed":4`) }
-  resume(tab, shown, work)
+  moves = hearings([:ipuy]) + waits(mornings)
+  shown = save_after(moves)
+  newer = each(save_after(moves + hearings([:merit])), save_after(moves, flood: 4))
+  tab = resume(shown)
+  rewind(tab, shown, work)
   for button in reverse buttons(tab) {
-    resume(tab, shown, work)
-    tab.store(:local, "season", newer, is_heard: false)
+    rewind(tab, shown, work)
+    put_save(tab, newer, is_heard: false)
     tab.click(button)
     if tab.texts(css("dialog button")).last() is some(yes) { tab.click(yes) }
     expect (button, save_of(tab)) == (button, newer)

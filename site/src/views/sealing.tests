@@ -1,5 +1,7 @@
 import test_tabs { BrowserTab, css, role }
-import ../page_helpers { dig, hear, ledger, measure, pass_mornings, resume_after, rule, seal }
+import ../page_helpers {
+  dig, hear, ledger, measure, pass_mornings, resume_after, rule, save_of, seal,
+}
 import ../rules/land { Boundary, Household }
 import ../rules/move_helpers {
   every_stake, four_a_morning, hearings, line_a_day, old_knots, ruling, stake_and_prove,
@@ -27,10 +29,10 @@ fn expect_question(tab: BrowserTab, sentences: [Str], button: Str = "Seal the su
 test "the question names who'll be short, and asking it again and again changes nothing" {
   tab = resume_after(stake_and_prove(old_knots))
   tab.click(role(:tab, "Daybook"))
-  (screen, saved) = (tab.screen(), tab.stored(:local, "season"))
+  (screen, saved) = (tab.screen(), save_of(tab))
   for _ in 0..5 {
     expect_question(tab, [no_moving, "Likely to go short: Merit by 19 sacks."])
-    expect (tab.screen(), tab.stored(:local, "season")) == (screen, saved)
+    expect (tab.screen(), save_of(tab)) == (screen, saved)
   }
 
   expect tab.is_visible("Morning 9 of 12") and tab.is_visible("3 tasks left")
