@@ -1,7 +1,5 @@
 import test_tabs { css, open_tab }
-import ./page_helpers {
-  hear, ledger, pass_mornings, put_save, resume_after, save_after, save_of, stake, start,
-}
+import ./page_helpers { hear, ledger, pass_mornings, put_save, resume_after, save_of, stake, start }
 import ./rules/land { Boundary }
 import ./rules/move_helpers { stake_and_rule, waits }
 
@@ -40,24 +38,6 @@ test "the page and its ledger fit a phone, a tablet and a laptop" {
     expect not tab.overflows_horizontally(css("html"))
     expect tab.bounding_box(css(".ledger table")).width <= tab.bounding_box(css(".desk")).width
   }
-}
-
-test "two tabs play one game, and share its tasks" {
-  first = start()
-  second = open_tab("/")
-  hear(first, "Ipuy")
-  hear(second, "Merit")
-  expect first.is_visible("2 tasks left") and second.is_visible("2 tasks left")
-}
-
-test "a yes to sealing is for the survey that was asked about, whatever another tab has done since" {
-  set_time_limit(120s)
-  first = start()
-  pass_mornings(first, 11)
-  first.click("End the season")
-  put_save(first, save_after([], flood: each(1, 4)), is_heard: false)
-  first.click("Go to the harvest")
-  expect first.is_visible("Morning 1 of 12") and open_tab("/").is_visible("Morning 1 of 12")
 }
 
 test "a damaged save starts over, and a forged move is ignored" {

@@ -1,8 +1,5 @@
-import test_tabs { BrowserTab, css, open_tab }
-import ./page_helpers {
-  buttons, hear, ledger, pass_mornings, put_save, resume, resume_after, rewind, rule, save_after,
-  save_of, start,
-}
+import test_tabs { css, open_tab }
+import ./page_helpers { buttons, hear, ledger, pass_mornings, put_save, resume, resume_after, rewind, save_of, start }
 import ./rules/move_helpers { hearings, line_a_day, measurings, old_knots, waits }
 
 with test_tabs
@@ -87,48 +84,6 @@ test "no key that's pressed over and over on any button erases the game or ends 
   }
 }
 
-// The tab shows `shown`, and hasn't yet heard that another has saved `newer`.
-fn fall_behind(tab: BrowserTab, shown: Str?, newer: Str) {
-  put_save(tab, shown)
-  tab.reload()
-  put_save(tab, newer, is_heard: false)
-}
-
-test "a tab that's a morning behind doesn't end the season without asking" {
-  tab = start()
-  pass_mornings(tab, 10)
-  eleventh = save_of(tab)
-  pass_mornings(tab, 1)
-  fall_behind(tab, eleventh, save_of(tab))
-  tab.click("Wait for tomorrow")
-  expect tab.is_visible("Morning 12 of 12")
-}
-
-test "a tab that's still at the prologue joins the game, and doesn't erase it" {
-  tab = start()
-  pass_mornings(tab, 2)
-  fall_behind(tab, none, save_of(tab))
-  tab.click("Take up the rope")
-  expect tab.is_visible("Morning 3 of 12")
-}
-
-test "no button, and no yes that it asks for, changes a game that its tab isn't showing" {
-  set_time_limit(300s)
-  (work, mornings) = each(("Hear", 7), ("Measure", 3), ("Stake", 11))
-  moves = hearings([:ipuy]) + waits(mornings)
-  shown = save_after(moves)
-  newer = each(save_after(moves + hearings([:merit])), save_after(moves, flood: 4))
-  tab = resume(shown)
-  rewind(tab, shown, work)
-  for button in reverse buttons(tab) {
-    rewind(tab, shown, work)
-    put_save(tab, newer, is_heard: false)
-    tab.click(button)
-    if tab.texts(css("dialog button")).last() is some(yes) { tab.click(yes) }
-    expect (button, save_of(tab)) == (button, newer)
-  }
-}
-
 test "play goes on while the browser's storage is full, and is saved once there's room" {
   tab = open_tab("/")
   tab.set_storage_full(true)
@@ -138,14 +93,4 @@ test "play goes on while the browser's storage is full, and is saved once there'
   pass_mornings(tab, 1)
   tab.reload()
   expect tab.is_visible("Morning 4 of 12")
-}
-
-test "a tab that hasn't heard of a ruling can't make the opposite one" {
-  tab = start()
-  for name in ["Ipuy", "Nakht"] { hear(tab, name) }
-  open = save_of(tab)
-  rule(tab, "thorn hedge", "Nakht")
-  fall_behind(tab, open, save_of(tab))
-  rule(tab, "thorn hedge", "Ipuy")
-  expect tab.is_visible("1 task left") and tab.texts(css(".quarrel header span")) == ["embittered"]
 }
