@@ -1,6 +1,7 @@
 import test_tabs { BrowserTab, css, open_tab, role }
 import ./page_helpers {
-  hear, is_in_dialog_frame, pass_mornings, resume_after, seal, stake_lines, take_up_quarrel,
+  buttons, hear, is_in_dialog_frame, ledger, pass_mornings, resume_after, seal, stake, stake_lines,
+  start, take_up_quarrel,
 }
 import ./rules/land { Boundary }
 import ./rules/move_helpers {
@@ -19,9 +20,9 @@ fn expect_whole_ledger(tab: BrowserTab) {
   }
 
   // At this last size, no button has had to be scrolled away to make room.
-  ledger = tab.bounding_box(css(".ledger"))
-  buttons = tab.bounding_boxes(css(".desk > :not(.ledger) button"))
-  expect not buttons.is_empty() and buttons.all(button => button.y + button.height <= ledger.y)
+  ledger_top = tab.bounding_box(css(".ledger")).y
+  controls = tab.bounding_boxes(css(".desk > :not(.ledger) button"))
+  expect not controls.is_empty() and controls.all(button => button.y + button.height <= ledger_top)
 }
 
 test "on a laptop, the whole ledger shows beside every screen of the game" {
@@ -30,6 +31,7 @@ test "on a laptop, the whole ledger shows beside every screen of the game" {
   tab.set_reduced_motion(true)
   expect_whole_ledger(tab)
   tab.click("Take up the rope")
+  expect_whole_ledger(tab)
   hear(tab, "Merit")
   stake_lines(tab, old_knots, a_morning: 1)
 
@@ -64,6 +66,32 @@ test "the whole ledger shows beside a quarrel with a warning and speeches, and a
   expect_whole_ledger(tab)
 }
 
+fn expect_to_fit_across(tab: BrowserTab) {
+  for width in [360, 820, 1100] {
+    tab.resize(width, 800)
+    expect not tab.overflows_horizontally(css("html"))
+    expect tab.bounding_box(css(".ledger table")).width <= tab.bounding_box(css(".desk")).width
+  }
+}
+
+test "the page and its ledger fit a phone, a tablet and a laptop" {
+  set_time_limit(120s)
+  tab = start()
+  hear(tab, "Kawit")
+  stake(tab, "thorn hedge", 9, 9)
+  pass_mornings(tab, 1)
+  stake(tab, "temple ditch", 30, 30)
+  expect ledger(tab, "Harvest")[1] == "≈130 / says 96"
+  expect_to_fit_across(tab)
+}
+
+test "a ledger with gifts in three figures fits a phone, a tablet and a laptop" {
+  set_time_limit(120s)
+  tab = resume_after(stake_and_rule([(35, 35), (40, 40), (45, 45)], Boundary.all) + waits(12))
+  expect ledger(tab, "Harvest")[5] == "280 − 219 = 61 / 45"
+  expect_to_fit_across(tab)
+}
+
 test "on a phone, the newest plate is on the first screen, just below the map" {
   set_time_limit(120s)
   tab = resume_after(every_dig())
@@ -82,7 +110,7 @@ test "every dialog opens at its top in any window, and the keyboard reaches its 
   tab = resume_after(every_dig() + waits(1))
   tab.set_reduced_motion(true)
   tab.resize(width, height)
-  plates = page_helpers.buttons(tab).filter(label => label.starts_with("Plate "))
+  plates = buttons(tab).filter(label => label.starts_with("Plate "))
   expect plates.size == 16
   var dialogs: List<(Text, Str)> = [
     ("How to play", "Back to the mud"),

@@ -87,11 +87,3 @@ test "the rules explain the mark on a household's own word" {
   tab.click("How to play")
   expect tab.has_text(css("dialog"), "marked “says”, since you have only their own word for it")
 }
-
-test "the whole ledger shows at 1280 by 720" {
-  set_time_limit(120s)
-  tab = start()
-  tab.resize(1280, 720)
-  total = tab.bounding_box(css(".total"))
-  expect total.y + total.height <= 720.0
-}
