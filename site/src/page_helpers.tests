@@ -13,10 +13,14 @@ pub fn start() -> BrowserTab {
 
 pub fn start_flood(number: Int) -> BrowserTab {
   tab = open_tab("/")
+  choose_flood(tab, number)
+  tab
+}
+
+pub fn choose_flood(tab: BrowserTab, number: Int) {
   tab.click("New flood")
   tab.type("Flood number", "{number}")
   tab.click("Let the river rise")
-  tab
 }
 
 data Save { seed: Int, moves: List<Move>, has_begun: Bool }

@@ -1,5 +1,5 @@
 import ./game { replay }
-import ./move_helpers { line_a_day, old_knots }
+import ./move_helpers { feeding_knots, line_a_day, old_knots }
 
 fn ending_of(knots: [(Int, Int)]) -> Ending {
   game = replay(1, line_a_day(knots))
@@ -9,7 +9,7 @@ fn ending_of(knots: [(Int, Int)]) -> Ending {
 test "each ending can be reached by its stakes" {
   expect ending_of(old_knots[..4]) == :unsown
   expect ending_of(old_knots) == :old_lines
-  expect ending_of([(8, 8), (18, 17), (27, 25), (36, 38), (48, 47)]) == :shared
+  expect ending_of(feeding_knots) == :shared
   expect ending_of([(10, 9), (21, 20), (32, 29), (42, 43), (59, 57)]) == :lie_rewarded(:kawit)
   expect ending_of([(13, 11), (21, 20), (32, 29), (42, 43), (56, 54)]) == :favorite(:ipuy)
   expect ending_of([(10, 9), (21, 20), (32, 29), (42, 43), (47, 48)]) == :liar_pays(:kawit)

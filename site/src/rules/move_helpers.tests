@@ -15,6 +15,9 @@ import ./village { Seed }
 
 pub const old_knots = [(10, 9), (21, 20), (32, 29), (42, 43), (56, 54)]
 
+// These divide the loss, and feed all six.
+pub const feeding_knots = [(8, 8), (18, 17), (27, 25), (36, 38), (48, 47)]
+
 pub fn waits(mornings: Size) -> List<Move> { List.filled(mornings, Move.wait) }
 
 pub fn stakes(boundary: Boundary, north: Int, south: Int) -> List<Move> {

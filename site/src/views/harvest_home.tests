@@ -2,8 +2,11 @@ import test_tabs { css }
 import ../page_helpers {
   ledger, pass_mornings, resume_after, rule, seal, stake, stake_lines, start, start_flood,
 }
-import ../rules/land { Boundary }
-import ../rules/move_helpers { old_knots, stake_and_hear, stake_and_rule, waits }
+import ../rules/land { Boundary, Household }
+import ../rules/move_helpers {
+  every_stake, feeding_knots, four_a_morning, hearings, measurings, old_knots, stake_and_hear,
+  stake_and_rule, waits,
+}
 
 with test_tabs
 
@@ -31,7 +34,7 @@ test "restoring the old lines leaves Merit with the whole loss" {
 test "other stakes make another ending" {
   set_time_limit(120s)
   tab = start()
-  stake_lines(tab, [(8, 8), (18, 17), (27, 25), (36, 38), (48, 47)], a_morning: 1)
+  stake_lines(tab, feeding_knots, a_morning: 1)
   seal(tab)
   expect tab.is_visible("The Loss Divided") and tab.count(css(".hungry")) == 0
   expect tab.texts(css(".total")) == ["126 staked + 0 unclaimed = 126 beds of land"]
@@ -133,4 +136,72 @@ test "the ending tells how each quarrel stands" {
   for words in ["Ipuy has apologized to the ox", "Senet did answer", "a third cold"] {
     expect tab.has_text(css(".aftermath"), words)
   }
+}
+
+test "cutting the liar to the bone leaves her short, and wins nobody over" {
+  tab = resume_after(four_a_morning(every_stake(old_knots[..4] + [(47, 48)])))
+  seal(tab)
+  expect tab.texts(css(".ending h2")) == ["The Price of a Story"]
+  expect tab.texts(css(".reckoning"))
+    == ["The river took 18 beds. The liar was Kawit. Beds lost by the honest: Merit 3."]
+  expect tab.texts(css(".tale"))[1]
+    == "Nobody asks for you next flood. I hear that the Delta has interesting frogs."
+  expect tab.texts(css(".hungry")) == ["39 / 60"] and ledger(tab, "Harvest")[1] == "39 / 60"
+}
+
+test "moving the loss inland makes a scapegoat of Userhat, who alone goes short" {
+  tab = resume_after(four_a_morning(every_stake(old_knots[..3] + [(37, 34), (49, 46)])))
+  seal(tab)
+  expect tab.texts(css(".ending h2")) == ["The Flood Moves Inland"]
+  expect tab.has_text(css(".reckoning"), "Beds lost by the honest: Userhat 14, Merit 3.")
+  expect tab.texts(css(".hungry")) == ["39 / 57"] and ledger(tab, "Harvest")[2] == "39 / 57"
+}
+
+test "lines that are nearly the old ones let the loss roll down to Merit" {
+  tab = resume_after(four_a_morning(every_stake([(12, 9)] + old_knots[1..])))
+  seal(tab)
+  expect tab.texts(css(".ending h2")) == ["Downhill, Like Water"]
+  expect tab.has_text(css(".reckoning"), "Beds lost by the honest: Nakht 2, Merit 18.")
+}
+
+test "a divided loss wins over everyone who was heard and had their lines proved" {
+  set_time_limit(120s)
+  (heard, merits_trust, words) = each(
+    (6, "60", "All six households ask for you next flood. I shall bring more ink."),
+    (5, "50", "5 of the six households ask for you next flood. The toad abstains."),
+  )
+
+  early = four_a_morning(every_stake(feeding_knots) + hearings(Household.all[..heard]))
+  tab = resume_after(early + waits(5) + four_a_morning(measurings(Boundary.all)))
+  expect tab.is_visible("Morning 10 of 12")
+  seal(tab)
+  expect tab.texts(css(".ending h2")) == ["The Loss Divided"]
+  expect ledger(tab, "Trust") == [merits_trust, "60", "70", "65", "65", "60"]
+  expect tab.texts(css(".tale"))[1] == words
+}
+
+test "Nakht rehearses a second proposal only if the ruling on his first hasn't embittered him" {
+  set_time_limit(120s)
+  (against, words) = each(
+    ("Senet", "Nakht keeps all four oxen, and talks mostly to them."),
+    ("Nakht", "Nakht keeps all four oxen, and is rehearsing a second proposal."),
+  )
+
+  tab = resume_after(four_a_morning(every_stake(old_knots) + hearings([:nakht, :senet])) + waits(1))
+  rule(tab, "cattle path", against)
+  seal(tab)
+  expect tab.texts(css(".ending li"))[4].starts_with(words)
+}
+
+test "a Nakht who's been helped is relieved, though his proposal is embittered" {
+  set_time_limit(120s)
+  work = every_stake([(15, 14)] + old_knots[1..]) + hearings([:ipuy, :nakht, :senet])
+  tab = resume_after(four_a_morning(work))
+  rule(tab, "thorn hedge", "Ipuy")
+  rule(tab, "cattle path", "Senet")
+  seal(tab)
+  expect tab.texts(css(".gifts")) == ["Ipuy gave Nakht 4 sacks."]
+  expect tab.texts(css(".aftermath b"))[3] == "Nakht's proposal: embittered."
+  expect tab.texts(css(".ending li"))[4]
+    .starts_with("Nakht is relieved by a column of sacks, and keeps all four oxen.")
 }

@@ -1,19 +1,38 @@
-import test_tabs { css }
-import ../page_helpers { hear, is_in_dialog_frame, pass_mornings, stake, start, start_flood }
+import test_tabs { css, role }
+import ../page_helpers {
+  choose_flood, hear, is_in_dialog_frame, pass_mornings, stake, start, start_flood, take_rope,
+  take_up_quarrel,
+}
 
 with test_tabs
 
 test "another flood starts afresh, with the rope put back" {
   tab = start()
   stake(tab, "old channel", 50, 50)
-  tab.click("New flood")
-  tab.type("Flood number", "4")
-  tab.click("Let the river rise")
+  choose_flood(tab, 4)
   expect tab.is_visible("Flood no. 4") and tab.is_visible("4 tasks left")
   expect tab.count(css(".stake")) == 0
   expect tab.attribute(css(".sign"), "transform") == "translate(610 716)"
   tab.click("Stake")
   expect tab.value("Knot on the north dike") == "9"
+}
+
+test "the same flood again starts afresh too, with the desk and the rope put back" {
+  tab = start()
+  stake(tab, "thorn hedge", 10, 9)
+  tab.click(role(:tab, "Hear"))
+  tab.click("Visit Merit")
+  take_rope(tab, "old channel")
+  take_up_quarrel(tab, "temple ditch")
+  choose_flood(tab, 1)
+  expect tab.is_visible("Morning 1 of 12") and tab.is_visible("4 tasks left")
+  expect tab.count(css(".stake")) == 0
+  expect tab.texts(css(".visit h3")) == ["Ipuy, the beekeeper"]
+  tab.click(role(:tab, "Quarrels"))
+  expect tab.texts(css(".quarrel h3")).map(name => name.lower_ascii()) == ["the eaten hedge"]
+  tab.click(role(:tab, "Stake"))
+  expect tab.attribute("Take the rope to the thorn hedge", "aria-pressed") == "true"
+  expect tab.texts(css(".handle text")) == ["10", "10"]
 }
 
 test "a chosen flood keeps its village through moves and a reload" {

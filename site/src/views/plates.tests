@@ -65,6 +65,35 @@ test "an object takes the next numeral, and keeps it when the tamarisk is found 
   }
 }
 
+test "the tamarisk's plate is dated by the wading that found it" {
+  tab = start()
+  pass_mornings(tab, 2)
+  wade_out(tab)
+  tab.click("Plate IV: Drowned tamarisk")
+  expect tab.texts(css(".plate li")) == ["The ferryman's knot", "The river", "The old bank"]
+  expect tab.is_visible("Found on morning 3, in the river beyond Merit's field.")
+}
+
+test "on morning 8, the tamarisk is news only if nobody has waded out to it" {
+  set_time_limit(120s)
+  (has_waded, opening, new_plates) = each(
+    (true, "The river fell a full cubit in the night.", "Sacred ibis"),
+    (
+      false,
+      "The water has dropped, and there is a tree standing in it.",
+      "Drowned tamarisk, Sacred ibis",
+    ),
+  )
+
+  tab = start()
+  pass_mornings(tab, 2)
+  if has_waded { wade_out(tab) }
+  pass_mornings(tab, 5)
+  remark = tab.texts(css(".remark p"))[0]
+  expect remark.starts_with(opening) and remark.ends_with("New today: Sacred ibis.")
+  expect tab.texts(css(".thumbnail:has(.new) b")).join(", ") == new_plates
+}
+
 test "once every sign is up, the shelf says to dig and not to wait" {
   tab = start()
   pass_mornings(tab, 6)

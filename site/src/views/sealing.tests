@@ -4,8 +4,8 @@ import ../page_helpers {
 }
 import ../rules/land { Boundary, Household }
 import ../rules/move_helpers {
-  every_stake, four_a_morning, hearings, line_a_day, old_knots, ruling, stake_and_prove,
-  stake_and_rule, waits,
+  every_stake, feeding_knots, four_a_morning, hearings, line_a_day, old_knots, ruling,
+  stake_and_prove, stake_and_rule, waits,
 }
 
 with test_tabs
@@ -14,8 +14,6 @@ const no_moving = "No stake can be moved afterward."
 const nobody_short = "Nobody looks likely to go short."
 const cannot_tell = "You haven't heard enough to tell whether anyone will go short."
 const left_out = "Left out, since you haven't heard what they need"
-
-const feeding_knots = [(8, 8), (18, 17), (27, 25), (36, 38), (48, 47)]
 
 // Opens the question, expects just these sentences in it, and answers "Not yet".
 fn expect_question(tab: BrowserTab, sentences: [Str], button: Str = "Seal the survey") {

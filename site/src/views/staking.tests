@@ -1,5 +1,5 @@
 import test_tabs { css, role }
-import ../page_helpers { hear, measure, pass_mornings, stake, start, take_rope }
+import ../page_helpers { hear, ledger, measure, pass_mornings, stake, start, take_rope }
 
 with test_tabs
 
@@ -67,6 +67,22 @@ test "a stake can be picked on the map, and moved" {
   tab.type("Knot on the south dike", "47")
   tab.click("Move the south stake")
   expect tab.texts(css(".holder .beds")) == ["29 beds"] and tab.count(css(".stake")) == 2
+}
+
+test "moving a stake costs its neighbor damp and trust" {
+  tab = start()
+  stake(tab, "thorn hedge", 10, 9)
+  pass_mornings(tab, 4)
+  tab.type("Knot on the south dike", "10")
+  tab.click("Move the south stake")
+  expect tab.texts(css(".remark p"))[0]
+    .starts_with("You moved the thorn hedge's south stake to knot 10.")
+  expect ["Beds", "Damp", "Trust", "Harvest"].map(heading => ledger(tab, heading)[5])
+    == ["20", "92%", "43", "73 / ?"]
+  tab.click(role(:tab, "Hear"))
+  tab.click("Trust 43")
+  expect tab.texts(css(".reasons li"))
+    == ["You carry the rope +45", "You pulled up their stakes -2"]
 }
 
 test "laying the rope on another memory leaves the staked line where it is" {
