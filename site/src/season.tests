@@ -1,5 +1,7 @@
 import test_tabs { css, open_tab }
-import ./page_helpers { buttons, hear, ledger, pass_mornings, put_save, resume, resume_after, rewind, save_of, start }
+import ./page_helpers {
+  buttons, hear, ledger, pass_mornings, put_save, resume, resume_after, rewind, save_of, start,
+}
 import ./rules/move_helpers { hearings, line_a_day, measurings, old_knots, waits }
 
 with test_tabs
