@@ -32,15 +32,11 @@ pub fn plates(game: Game) -> List<Plate> {
   finds = game.finds()
   game.daybook.flat_map(entry => match entry.event {
     :dawned =>
-      signs(finds.filter(find => find.morning == entry.morning and not was_waded_to(game, find)))
-    :sounded_river => signs(finds.filter(find => was_waded_to(game, find)))
+      signs(finds.filter(find => find.morning == entry.morning and not game.was_waded_to(find)))
+    :sounded_river => signs(finds.filter(find => game.was_waded_to(find)))
     :dug(story) => [Plate.relic(story, entry.morning)]
     else => []
   })
 }
 
 fn signs(finds: [Find]) -> List<Plate> { finds.map(find => Plate.sign(find)) }
-
-fn was_waded_to(game: Game, find: Find) -> Bool {
-  find.specimen == :tamarisk and game.has_happened(:sounded_river)
-}

@@ -1,7 +1,7 @@
 // Nebet's daybook. She painted birds on tomb walls for thirty years, and prefers them moving.
 import ../rules/finds { Find }
 import ../rules/game { Entry, Event, Game, Morning, last_morning }
-import ../rules/land { Boundary, Household, Side, bank_edge }
+import ../rules/land { Boundary, Household, Side }
 import ../rules/quarrel { Story }
 import ./families { family, family_after }
 import ./quarrels { gossip, telling }
@@ -87,15 +87,14 @@ pub fn remark(game: Game, entry: Entry) -> Text {
 }
 
 fn dawn(game: Game, morning: Morning) -> Text {
-  fresh = game.finds().filter(find => find.morning == morning)
-  signs = fresh.filter(find => find.specimen.edge != bank_edge)
-  has_tree_surfaced = signs.size < fresh.size and not game.has_happened(:sounded_river)
-  opening: Text = if has_tree_surfaced {
+  fresh = game.finds().filter(find => find.morning == morning and not game.was_waded_to(find))
+  opening: Text = if fresh.any(find => find.specimen == :tamarisk) {
     "The water has dropped, and there is a tree standing in it. {the_loss(game)}"
   } else {
     dawns[morning - 1]
   }
 
+  signs = fresh.filter(find => find.specimen != :tamarisk)
   if signs.is_empty() { return opening }
   "{opening} New today: {signs.map(find => label(find.specimen).name).join(", ")}."
 }

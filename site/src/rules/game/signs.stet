@@ -1,7 +1,7 @@
 // Which of the flood's signs are showing.
 part of game
 
-// The finds so far, in the order that they were made. Sounding the river brings one forward.
+// The finds so far, in the order that they were made.
 pub fn Game.finds(self) -> List<Find> {
   claim every find in result { is_on_old_line(find, @village) }
 
@@ -18,15 +18,14 @@ pub fn Game.finds(self) -> List<Find> {
   claim has_no_repeats(result)
   claim every index in 1..result.size { result[index - 1].morning <= result[index].morning }
 
-  sounding = @daybook.first_where(entry => entry.event == :sounded_river)
   var found = List<Find>()
   for index, find in @all_finds {
     invariant every due in @all_finds[..index] {
       @as_found(due).morning > @morning or found.has(@as_found(due))
     }
 
-    if find.specimen.edge == bank_edge and sounding is some(entry) {
-      found.push(Find { ..find, morning: entry.morning })
+    if @waded_on(find) is some(morning) {
+      found.push(Find { ..find, morning })
     } else if find.morning <= @morning {
       found.push(find)
     }
@@ -34,6 +33,27 @@ pub fn Game.finds(self) -> List<Find> {
 
   found.sorted_by(find => find.morning)
 }
+
+// Wading out brings up the tamarisk at once, and no other sign. This is the morning of the wading,
+// if that's how the sign was found.
+fn Game.waded_on(self, find: Find) -> Morning? {
+  if find.specimen != :tamarisk { return none }
+  @daybook.first_where(entry => entry.event == :sounded_river)?.morning
+}
+
+// Any other sign came up by itself, at dawn.
+pub fn Game.was_waded_to(self, find: Find) -> Bool { @waded_on(find) is not none }
+
+pub fn Game.finds_on(self, boundary: Boundary) -> List<Find> {
+  claim has_no_repeats(result)
+  claim every find in result { find.specimen.edge == boundary.edge and @all_finds.has(find) }
+
+  @finds().filter(find => find.specimen.edge == boundary.edge)
+}
+
+pub fn Game.knows_of_loss(self) -> Bool { @finds().any(find => find.specimen.edge == bank_edge) }
+
+// The rest is only for the claims.
 
 // One of the season's finds, dated by the sounding if that's what brought it up.
 pub spec fn Game.as_found(self, due: Find) -> Find {
@@ -56,12 +76,3 @@ pub proof fn signs_keep_their_time(game: Game, specimen: Specimen) {
     game.as_found(due).morning <= game.morning
   }
 }
-
-pub fn Game.finds_on(self, boundary: Boundary) -> List<Find> {
-  claim has_no_repeats(result)
-  claim every find in result { find.specimen.edge == boundary.edge and @all_finds.has(find) }
-
-  @finds().filter(find => find.specimen.edge == boundary.edge)
-}
-
-pub fn Game.knows_of_loss(self) -> Bool { @finds().any(find => find.specimen.edge == bank_edge) }
