@@ -8,7 +8,7 @@ part game/daybook, game/signs, game/measuring, game/secret_stories
 import random
 import ./finds { Find, Specimen, has_no_repeats, is_on_old_line, is_whole_season, season }
 import ./land { Boundary, Dike, Edge, Household, Side, bank_edge }
-import ./quarrel { Standing, Story, standing_after }
+import ./quarrel { Ruling, Standing, Story, standing_after }
 import ./survey { Survey }
 import ./trust { will_share }
 import ./village { Seed, Village }
@@ -45,7 +45,9 @@ pub type Game {
   }
   // The daybook tells only true stories.
   claim every entry in @daybook {
-    if entry.event is :dug(story) | :ruled(story, _) { story == true_story(@seed, story.boundary) }
+    if entry.event is :dug(story) | :ruled(Ruling { story, .. }) {
+      story == true_story(@seed, story.boundary)
+    }
   }
 
 pub fn Game.new(seed: Seed) -> Game {

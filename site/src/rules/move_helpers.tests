@@ -51,8 +51,8 @@ pub fn measurings(boundaries: [Boundary]) -> List<Move> {
 // A quarrel's true story, found out as a player could: by ruling on it in another game.
 pub fn story_of(seed: Seed, boundary: Boundary) -> Story {
   game = replay(seed, hearings(boundary.neighbors()) + [:work(:rule(boundary, :inland))])
-  some(:ruled(story, _)) = game.daybook.last()?.event else panic("the ruling was refused")
-  story
+  some(:ruled(made)) = game.daybook.last()?.event else panic("the ruling was refused")
+  made.story
 }
 
 // A right or a wrong ruling in flood 1.

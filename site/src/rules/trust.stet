@@ -68,9 +68,9 @@ fn rulings(game: Game, household: Household, cause: Cause) -> Int {
 }
 
 fn ruling_as_felt(game: Game, boundary: Boundary, neighbor: Household) -> Cause? {
-  (story, against) = try ruling_in(game.daybook, boundary)
-  if boundary.neighbor(against) != neighbor { return :support }
-  if against == story.at_fault { :rebuke } else { :injustice }
+  ruling = try ruling_in(game.daybook, boundary)
+  if neighbor == ruling.winner() { return :support }
+  if ruling.is_right() { :rebuke } else { :injustice }
 }
 
 fn stakes_moved(game: Game, household: Household) -> Int {

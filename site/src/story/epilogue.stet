@@ -144,8 +144,8 @@ table regard(household: Household, is_friend: Bool) -> Str {
 
 // How a quarrel stands, four months on.
 pub fn aftermath(game: Game, boundary: Boundary) -> Text {
-  (story, against) = ruling_in(game.daybook, boundary) else return left_open(boundary)
-  if against == story.at_fault { made_up(story) } else { soured(story) }
+  ruling = ruling_in(game.daybook, boundary) else return left_open(boundary)
+  if ruling.is_right() { made_up(ruling.story) } else { soured(ruling.story) }
 }
 
 table left_open(boundary: Boundary) -> Str {

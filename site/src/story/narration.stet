@@ -1,8 +1,8 @@
 // Nebet's daybook. She painted birds on tomb walls for thirty years, and prefers them moving.
 import ../rules/finds { Find }
 import ../rules/game { Entry, Event, Game, Morning, last_morning }
-import ../rules/land { Boundary, Household, Side }
-import ../rules/quarrel { Story }
+import ../rules/land { Boundary, Household }
+import ../rules/quarrel { Ruling }
 import ./families { family, family_after }
 import ./quarrels { gossip, telling }
 import ./relics
@@ -43,15 +43,15 @@ pub fn speeches(game: Game, index: Int) -> List<Speech> {
     :insulted(speaker) => [Speech { speaker, words: family_after(earlier, speaker).outrage }]
     :agreed(speaker) => [Speech { speaker, words: family_after(earlier, speaker).consent }]
     :declined(speaker) => [Speech { speaker, words: family_after(earlier, speaker).refusal }]
-    :ruled(story, against) => answers_to_ruling(story, against)
+    :ruled(ruling) => answers_to_ruling(ruling)
     else => []
   }
 }
 
-pub fn answers_to_ruling(story: Story, against: Side) -> List<Speech> {
-  told = telling(story)
-  (loser, winner) = (story.boundary.neighbor(against), story.boundary.neighbor(against.other()))
-  if against == story.at_fault {
+pub fn answers_to_ruling(ruling: Ruling) -> List<Speech> {
+  told = telling(ruling.story)
+  (loser, winner) = (ruling.loser(), ruling.winner())
+  if ruling.is_right() {
     [Speech { speaker: loser, words: told.apology }, Speech { speaker: winner, words: told.pardon }]
   } else {
     [
@@ -82,7 +82,7 @@ pub fn remark(game: Game, entry: Entry) -> Text {
       + " knot {knot}. Whatever was sown beside it must be sown again. The sparrows live in hope."
     :dug(story) => "You dug along the {story.boundary.title}. Whatever was sown beside it must be"
       + " sown again. I have drawn what came up: {relics.label(story).name}."
-    :ruled(story, against) => ruling(story, against)
+    :ruled(ruling) => judging(ruling)
   }
 }
 
@@ -116,16 +116,15 @@ fn measuring(game: Game, boundary: Boundary, morning: Morning) -> Text {
     + " and will go by it, whatever they prefer to remember."
 }
 
-fn ruling(story: Story, against: Side) -> Text {
-  loser = story.boundary.neighbor(against).title
-  winner = story.boundary.neighbor(against.other()).title
-  upshot: Text = if against == story.at_fault {
+fn judging(ruling: Ruling) -> Text {
+  (loser, winner) = (ruling.loser().title, ruling.winner().title)
+  upshot: Text = if ruling.is_right() {
     "{loser} owned up, and is at peace with {winner}. I wish that I knew how to draw it."
   } else {
     "You were wrong, and {loser} and {winner} are embittered. I took an interest in the horizon."
   }
 
-  "You ruled against {loser} over {gossip(story.boundary).name}. {upshot}"
+  "You ruled against {loser} over {gossip(ruling.story.boundary).name}. {upshot}"
 }
 
 pub fn beds(count: Int) -> Text { count.with_noun("bed", "beds") }

@@ -65,8 +65,8 @@ fn premises_of_land(game: Game) -> List<(Str, Bool)> {
 fn premises_of_quarrels(game: Game) -> List<(Str, Bool)> {
   [hedge, path, flax, ditch, channel] =
     Boundary.all.map(boundary => game.standing(boundary)) else panic("there are five")
-  latest = if game.daybook.last()?.event is some(:ruled(story, _)) {
-    game.standing(story.boundary)
+  latest = if game.daybook.last()?.event is some(:ruled(ruling)) {
+    game.standing(ruling.story.boundary)
   } else {
     :open
   }

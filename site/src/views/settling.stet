@@ -116,10 +116,10 @@ view Rulings(boundary: Boundary) {
 
 // What the two said when they were given the ruling.
 view Answers(boundary: Boundary) {
-  (story, against) = ruling_in(season.now.daybook, boundary) else return
+  ruling = ruling_in(season.now.daybook, boundary) else return
 
   <div class="answers" role="status">
-    for said in answers_to_ruling(story, against) key said.speaker {
+    for said in answers_to_ruling(ruling) key said.speaker {
       <blockquote style.border-color={look(said.speaker).color}>
         <b>"{said.speaker.title}: "</b>"“{said.words}”"
       </blockquote>

@@ -13,7 +13,7 @@ pub type Event =
   | sounded_river
   | staked(boundary: Boundary, dike: Dike, knot: Int, was_moved: Bool)
   | dug(Story)
-  | ruled(story: Story, against: Side)
+  | ruled(Ruling)
 
 pub data Entry { morning: Morning, event: Event }
 

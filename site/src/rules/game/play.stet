@@ -94,6 +94,6 @@ fn Game.outcome(self, task: Task) -> Event {
     :stake(boundary, dike, knot) =>
       :staked(boundary, dike, knot, @survey.stake(boundary, dike) is not none)
     :dig(boundary) => :dug(true_story(@seed, boundary))
-    :rule(boundary, against) => :ruled(true_story(@seed, boundary), against)
+    :rule(boundary, against) => :ruled(Ruling { story: true_story(@seed, boundary), against })
   }
 }
