@@ -2,7 +2,7 @@
 // the whole village, and feed it.
 import ./ending { ending }
 import ./game { Game, Task }
-import ./harvest { sacks, sacks_needed }
+import ./harvest { sacks_grown, sacks_needed }
 import ./land { Boundary, Dike, Household }
 import ./trust { trust, will_share, willing_trust }
 import ./village { Seed, last_seed }
@@ -46,7 +46,7 @@ fn play_carefully(seed: Seed, spares_nakht: Bool = false) -> Game {
 }
 
 fn hungry(game: Game) -> List<Household> {
-  Household.all.filter(who => sacks(game, who) < sacks_needed(game, who))
+  Household.all.filter(who => sacks_grown(game, who) < sacks_needed(game, who))
 }
 
 test "in every flood, careful play feeds all six households and earns their trust" {

@@ -1,6 +1,6 @@
 // After the harvest, spare sacks go to the hungry, across the boundaries that are at peace.
 import ./game { Game }
-import ./harvest { sacks, sacks_needed }
+import ./harvest { sacks_grown, sacks_needed }
 import ./land { Boundary, Household }
 
 pub data Gift { giver: Household, taker: Household, sacks: Int }
@@ -15,8 +15,8 @@ pub fn gifts(game: Game) -> List<Gift> {
   // Sacks go only from those who grew more than they need to those who grew less.
   claim every gift in result {
     gift.sacks > 0
-      and sacks(game, gift.giver) > sacks_needed(game, gift.giver)
-      and sacks(game, gift.taker) < sacks_needed(game, gift.taker)
+      and sacks_grown(game, gift.giver) > sacks_needed(game, gift.giver)
+      and sacks_grown(game, gift.taker) < sacks_needed(game, gift.taker)
   }
 
   claim Household.all.sum(who => net_gain(result, who)) == 0
@@ -45,23 +45,23 @@ pub fn gifts_from(game: Game, surpluses: [Int]) -> List<Gift> {
 }
 
 fn surplus(game: Game, household: Household) -> Int {
-  sacks(game, household) - sacks_needed(game, household)
+  sacks_grown(game, household) - sacks_needed(game, household)
 }
 
 // The sacks that a household has once the giving is done.
 pub fn sacks_kept(game: Game, household: Household) -> Int {
-  claim result == sacks(game, household) + net_gain(gifts(game), household)
+  claim result == sacks_grown(game, household) + net_gain(gifts(game), household)
 
-  sacks(game, household) + received(gifts(game), household)
+  sacks_grown(game, household) + received(gifts(game), household)
 }
 
 pub proof fn no_sack_is_made_or_lost(game: Game) {
-  spec grown = sacks(game, :ipuy)
-    + sacks(game, :nakht)
-    + sacks(game, :senet)
-    + sacks(game, :userhat)
-    + sacks(game, :kawit)
-    + sacks(game, :merit)
+  spec grown = sacks_grown(game, :ipuy)
+    + sacks_grown(game, :nakht)
+    + sacks_grown(game, :senet)
+    + sacks_grown(game, :userhat)
+    + sacks_grown(game, :kawit)
+    + sacks_grown(game, :merit)
   spec kept = sacks_kept(game, :ipuy)
     + sacks_kept(game, :nakht)
     + sacks_kept(game, :senet)
@@ -73,7 +73,8 @@ pub proof fn no_sack_is_made_or_lost(game: Game) {
 
 pub proof fn giving_does_no_harm(game: Game, who: Household, other: Household) {
   // No giver is left short, nobody who's short loses a sack, and nobody takes more than they lack.
-  spec (grown, needed, kept) = (sacks(game, who), sacks_needed(game, who), sacks_kept(game, who))
+  spec (grown, needed, kept) =
+    (sacks_grown(game, who), sacks_needed(game, who), sacks_kept(game, who))
   claim min(grown, needed) <= kept <= max(grown, needed)
 
   // Nobody goes hungry within reach of a spare sack.

@@ -13,7 +13,7 @@ fn sealed(
   replay(1, stake_and_rule(old_knots[..3] + [ditch, channel], rightly, wrongly: wrongly) + [:seal])
 }
 
-fn grown(game: Game) -> List<Int> { Household.all.map(who => sacks(game, who)) }
+fn grown(game: Game) -> List<Int> { Household.all.map(who => sacks_grown(game, who)) }
 
 fn kept(game: Game) -> List<Int> { Household.all.map(who => sacks_kept(game, who)) }
 
@@ -47,7 +47,7 @@ test "sacks cross a hungry neighbor's field, but not an open quarrel" {
 
 test "of two who are equally near, the one toward the desert gives first" {
   game = sealed((37, 34), (48, 47), Boundary.all)
-  expect sacks(game, :userhat) == 39
+  expect sacks_grown(game, :userhat) == 39
   expect told(game) == ["Senet gives Userhat 18"] and sacks_kept(game, :senet) == 61
 }
 

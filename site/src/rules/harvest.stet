@@ -1,6 +1,6 @@
 // How the soil dries, and what a plot will yield.
 import ./game { Game, Morning }
-import ./land { Household, beds_between }
+import ./land { Household }
 
 const sacks_a_bed = 4
 
@@ -35,17 +35,28 @@ pub fn seedbed(game: Game, household: Household) -> Int {
   moisture(household, sown_on(game, household) else game.morning)
 }
 
-// Until a plot is staked, this is a forecast: an even part of the unclaimed ground, sown today.
-pub fn sacks(game: Game, household: Household) -> Int {
+// What a household will bring in, if the season ends as things stand.
+pub fn sacks_grown(game: Game, household: Household) -> Int {
   claim never panics
-  claim if game.is_over and not game.survey.has_plot(household) { result == 0 }
   claim if game.survey.has_plot(household) {
     result == game.survey.beds(household) * 4 * seedbed(game, household) / 100
+  } else {
+    result == 0
   }
 
-  if game.is_over and not game.survey.has_plot(household) { return 0 }
-  game.survey.likely_beds(household) * sacks_a_bed * seedbed(game, household) / 100
+  sacks_from(game.survey.beds(household), seedbed(game, household))
 }
+
+// The same, supposing that a household with no plot gets an even part of the unclaimed ground, and
+// sows it today.
+pub fn sacks_forecast(game: Game, household: Household) -> Int {
+  claim never panics
+  claim if game.survey.has_plot(household) { result == sacks_grown(game, household) }
+
+  sacks_from(game.survey.likely_beds(household), seedbed(game, household))
+}
+
+fn sacks_from(beds: Int, damp: Int) -> Int { beds * sacks_a_bed * damp / 100 }
 
 pub fn sacks_needed(game: Game, household: Household) -> Int {
   sacks_eaten(game.village.old_beds(household))

@@ -1,5 +1,6 @@
 import ./game { Move, replay }
 import ./move_helpers { line_a_day, old_knots, stakes, waits }
+import ./need { sacks_shown }
 
 test "high ground dries first" {
   expect Household.all.map(household => moisture(household, 1)) == [100, 100, 100, 100, 100, 100]
@@ -9,12 +10,12 @@ test "high ground dries first" {
 test "a sown plot keeps the moisture of its sowing day" {
   game = replay(1, waits(1) + stakes(:hedge, 10, 9) + waits(8))
   expect sown_on(game, :ipuy) == 2 and sown_on(game, :nakht) is none
-  expect (sacks(game, :ipuy), sacks_needed(game, :ipuy)) == (75, 45)
+  expect (sacks_grown(game, :ipuy), sacks_needed(game, :ipuy)) == (75, 45)
 }
 
 test "moving a stake means sowing again, in drier soil" {
   game = replay(1, stakes(:hedge, 10, 9) + waits(9) + [:work(:stake(:hedge, :south, 10))])
-  expect seedbed(game, :ipuy) == 67 and sacks(game, :ipuy) == 53
+  expect seedbed(game, :ipuy) == 67 and sacks_grown(game, :ipuy) == 53
 }
 
 test "a stake on someone else's boundary doesn't disturb a plot" {
@@ -22,7 +23,9 @@ test "a stake on someone else's boundary doesn't disturb a plot" {
 }
 
 test "an unstaked household has a forecast, which comes to nothing in the end" {
-  expect [0, 6, 12].map(mornings => sacks(replay(1, waits(mornings)), :ipuy)) == [80, 65, 0]
+  games = [0, 6, 12].map(mornings => replay(1, waits(mornings)))
+  expect games.map(game => sacks_shown(game, :ipuy)) == [80, 65, 0]
+  expect games.map(game => sacks_grown(game, :ipuy)) == [0, 0, 0]
 }
 
 test "a dig has both its neighbors sow again, and nobody else" {

@@ -1,7 +1,7 @@
 // Whole seasons in any flood, against a plain account of the stakes, the sowing and the measuring.
 import ./finds { Specimen, season }
 import ./game { Game, Move, replay }
-import ./harvest { moisture, sacks, sown_on }
+import ./harvest { moisture, sacks_forecast, sacks_grown, sown_on }
 import ./land { Boundary, Dike, Household }
 import ./move_helpers { stakes, waits }
 import ./shelf { Plate, plates }
@@ -69,9 +69,10 @@ fn Model.compare(self, game: Game) {
     if @beds(field) is some(beds) {
       morning = @last_dug.get(who) else panic("a plot has stakes")
       expect sown_on(game, who) == morning
-      expect sacks(game, who) == 4 * beds * moisture(who, morning) / 100
+      expect sacks_grown(game, who) == 4 * beds * moisture(who, morning) / 100
+      expect sacks_forecast(game, who) == sacks_grown(game, who)
     } else {
-      expect sown_on(game, who) is none
+      expect sown_on(game, who) is none and sacks_grown(game, who) == 0
     }
   }
 

@@ -1,7 +1,7 @@
 // What the player may be told of the sacks that a household needs.
 import ./game { Game }
 import ./giving { sacks_kept }
-import ./harvest { sacks_eaten, sacks_needed }
+import ./harvest { sacks_eaten, sacks_forecast, sacks_needed }
 import ./land { Boundary, Household, bank_edge }
 import ./trust { believed_beds, expected_beds }
 
@@ -35,11 +35,16 @@ fn is_field_proved(game: Game, household: Household) -> Bool {
     and (household.river_edge != bank_edge or game.knows_of_loss())
 }
 
+// The harvest that the ledger sets against a need.
+pub fn sacks_shown(game: Game, household: Household) -> Int {
+  if game.is_over { sacks_kept(game, household) } else { sacks_forecast(game, household) }
+}
+
 // Whether the ledger marks a harvest as short. Who's fed goes by the true need instead.
 pub fn looks_short(game: Game, household: Household) -> Bool {
   match shown_need(game, household) {
     :unknown => false
-    :own_word(needed) | :known(needed) => sacks_kept(game, household) < needed
+    :own_word(needed) | :known(needed) => sacks_shown(game, household) < needed
   }
 }
 

@@ -2,7 +2,7 @@
 // so this goes by the needs that the ledger shows, and never by one that it holds back.
 import ./game { Game }
 import ./giving { Gift, gifts, gifts_from, is_peace_between, net_gain, received, sacks_kept }
-import ./harvest { sacks, sacks_needed }
+import ./harvest { sacks_grown, sacks_needed }
 import ./land { Household }
 import ./need { has_taught_alike, is_played_alike, needs_keep_secrets, shown_need }
 
@@ -14,7 +14,7 @@ pub type Prospect =
   | cannot_tell
 
 pub fn prospect(game: Game, household: Household) -> Prospect {
-  spec grown = if game.survey.has_plot(household) { sacks(game, household) } else { 0 }
+  spec grown = sacks_grown(game, household)
   spec kept = grown + net_gain(likely_gifts(game), household)
   claim match shown_need(game, household) {
     :unknown if game.survey.has_plot(household) => result == :cannot_tell
@@ -47,10 +47,9 @@ fn likely_gifts(game: Game) -> List<Gift> {
 }
 
 fn likely_surplus(game: Game, household: Household) -> Int? {
-  grown = if game.survey.has_plot(household) { sacks(game, household) } else { 0 }
   match shown_need(game, household) {
     :unknown => none
-    :own_word(needed) | :known(needed) => grown - needed
+    :own_word(needed) | :known(needed) => sacks_grown(game, household) - needed
   }
 }
 
@@ -61,8 +60,8 @@ pub proof fn outlook_comes_true(game: Game, who: Household) {
   spec sealed = after_sealing(game)
   spec lack = sacks_needed(sealed, who) - sacks_kept(sealed, who)
   claim match prospect(game, who) {
-    :has_enough => lack <= 0 and sacks(sealed, who) >= sacks_needed(sealed, who)
-    :fed_by_neighbors => lack <= 0 and sacks(sealed, who) < sacks_needed(sealed, who)
+    :has_enough => lack <= 0 and sacks_grown(sealed, who) >= sacks_needed(sealed, who)
+    :fed_by_neighbors => lack <= 0 and sacks_grown(sealed, who) < sacks_needed(sealed, who)
     :short(feared) => lack == feared
     :short_by_unknown | :cannot_tell => false
   }
@@ -74,7 +73,8 @@ pub proof fn outlook_comes_true(game: Game, who: Household) {
   }
 
   prove every household: Household {
-    likely_surplus(game, household) == sacks(sealed, household) - sacks_needed(sealed, household)
+    likely_surplus(game, household)
+      == sacks_grown(sealed, household) - sacks_needed(sealed, household)
   }
 
   prove likely_gifts(game) == gifts(sealed)

@@ -2,7 +2,7 @@
 import ../story/outlook as words
 import ./game { Move, replay }
 import ./giving { sacks_kept }
-import ./harvest { sacks_needed }
+import ./harvest { sacks_forecast, sacks_needed }
 import ./land { Boundary }
 import ./move_helpers {
   four_a_morning, hearings, line_a_day, measurings, old_knots, ruling, stake_and_hear,
@@ -25,7 +25,7 @@ test "only a right ruling brings a neighbor's spare sacks within reach" {
 
 test "a household with no plot grows nothing, whatever the ledger forecasts" {
   moves = stake_and_prove(old_knots[..4])
-  expect sacks(replay(1, moves), :kawit) > 60
+  expect sacks_forecast(replay(1, moves), :kawit) > 60
   expect prospects(moves)[3..] == [:has_enough, :short(60), :short(81)]
 }
 
@@ -72,7 +72,7 @@ fn outcome(game: Game, who: Household) -> Prospect {
   sealed.play(:seal)
   (kept, needed) = (sacks_kept(sealed, who), sacks_needed(sealed, who))
   if kept < needed { return :short(needed - kept) }
-  if sacks(sealed, who) < needed { :fed_by_neighbors } else { :has_enough }
+  if sacks_grown(sealed, who) < needed { :fed_by_neighbors } else { :has_enough }
 }
 
 test "with every need known, the outlook is the harvest" (seed: Seed, plans: [Plan; 5]) {

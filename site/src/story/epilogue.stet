@@ -2,7 +2,7 @@
 import ../rules/ending { Ending, honest_losers, loss, windfall }
 import ../rules/game { Game }
 import ../rules/giving { gifts, sacks_kept }
-import ../rules/harvest { sacks, sacks_needed }
+import ../rules/harvest { sacks_grown, sacks_needed }
 import ../rules/land { Boundary, Household }
 import ../rules/quarrel { Story, ruling_in }
 import ../rules/trust { trust, willing_trust }
@@ -91,11 +91,11 @@ fn lot(game: Game, household: Household) -> Lot {
   (kept, needed) = (sacks_kept(game, household), sacks_needed(game, household))
   if kept < needed { return :short }
   if has_had_help(game, household) { return :helped }
-  if kept == needed and sacks(game, household) > kept { :gave_all } else { :own_crop }
+  if kept == needed and sacks_grown(game, household) > kept { :gave_all } else { :own_crop }
 }
 
 fn has_had_help(game: Game, household: Household) -> Bool {
-  sacks_kept(game, household) > sacks(game, household)
+  sacks_kept(game, household) > sacks_grown(game, household)
 }
 
 fn is_friend(game: Game, household: Household) -> Bool { trust(game, household) >= willing_trust }

@@ -50,8 +50,8 @@ test "a gain of under five beds is counted, and isn't called a good deal" {
 
 test "a household with just the sacks that it needs is fed, and with one fewer isn't" {
   enough = replay(1, waits(5) + stakes(:hedge, 7, 6) + [:seal])
-  expect (sacks(enough, :ipuy), sacks_needed(enough, :ipuy)) == (45, 45)
+  expect (sacks_grown(enough, :ipuy), sacks_needed(enough, :ipuy)) == (45, 45)
   expect fate(enough, :ipuy).starts_with("fills his bin")
   short = replay(1, waits(4) + stakes(:hedge, 6, 6) + [:seal])
-  expect sacks(short, :ipuy) == 44 and fate(short, :ipuy).starts_with("sells the hives")
+  expect sacks_grown(short, :ipuy) == 44 and fate(short, :ipuy).starts_with("sells the hives")
 }

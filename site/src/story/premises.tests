@@ -6,7 +6,7 @@ import ../rules/dice { roll }
 import ../rules/ending { ending, loss }
 import ../rules/game { Game, Move }
 import ../rules/giving { gifts }
-import ../rules/harvest { sacks, sacks_needed }
+import ../rules/harvest { sacks_grown, sacks_needed }
 import ../rules/land { Boundary, Dike, Household, Side }
 import ../rules/move_helpers { measurings, stakes, story_of, waits }
 import ../rules/shelf { plates }
@@ -115,7 +115,7 @@ fn premises_of_harvest(game: Game) -> List<(Str, Bool)> {
 
 // The sacks that a household has above its need, before the giving and after.
 fn surplus(game: Game, who: Household) -> (Int, Int) {
-  grown = sacks(game, who) - sacks_needed(game, who)
+  grown = sacks_grown(game, who) - sacks_needed(game, who)
   got = gifts(game).filter(gift => gift.taker == who).sum(gift => gift.sacks)
   (grown, grown + got - gifts(game).filter(gift => gift.giver == who).sum(gift => gift.sacks))
 }

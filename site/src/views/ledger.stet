@@ -3,10 +3,10 @@ import fields
 import extra/data_table { Column, column }
 import ../art/people { look }
 import ../rules/game { Game }
-import ../rules/giving { sacks_kept }
-import ../rules/harvest { sacks, seedbed }
+import ../rules/giving { gifts, received }
+import ../rules/harvest { seedbed }
 import ../rules/land { Household }
-import ../rules/need { Need, looks_short, shown_need }
+import ../rules/need { Need, looks_short, sacks_shown, shown_need }
 import ../rules/trust { expected_beds, trust, willing_trust }
 import ../season
 
@@ -18,8 +18,8 @@ pub data Account {
   moisture: Int,
   trust: Int,
   sacks: Int,
-  // The same as `sacks`, until some are given or got.
-  sacks_kept: Int,
+  // How many of those sacks were got from neighbors. It's negative for a giver.
+  gift: Int,
   need: Need,
   is_short: Bool,
 }
@@ -33,8 +33,8 @@ fn account(game: Game, household: Household) -> Account {
     yardstick: yardstick(game, household),
     moisture: seedbed(game, household),
     trust: trust(game, household),
-    sacks: sacks(game, household),
-    sacks_kept: sacks_kept(game, household),
+    sacks: sacks_shown(game, household),
+    gift: received(gifts(game), household),
     need: shown_need(game, household),
     is_short: looks_short(game, household),
   }
@@ -68,7 +68,7 @@ pub view Ledger() {
       "Ledger "
       <small>
         "sacks grown"
-        if @accounts.any(row => row.sacks_kept != row.sacks) { " + got − given" }
+        if @accounts.any(row => row.gift != 0) { " + got − given" }
         " / needed" if not @game.is_over { "; ≈ is a forecast" }
       </small>
     </h2>
@@ -100,12 +100,12 @@ view Cell(row: Account, field: Str) {
     else => {
       <span class.hungry={row.is_short}>
         if row.beds == 0 and not season.now.is_over { "≈" }
-        gift = row.sacks_kept - row.sacks
-        if gift != 0 {
-          <span class="gift">"{row.sacks} {if gift > 0 { "+" } else { "−" }} {gift.abs()} ="</span>
+        if row.gift != 0 {
+          sign = if row.gift > 0 { "+" } else { "−" }
+          <span class="gift">"{row.sacks - row.gift} {sign} {row.gift.abs()} ="</span>
           " "
         }
-        "{row.sacks_kept} / "
+        "{row.sacks} / "
         match row.need {
           :unknown => "?"
           :own_word(needed) => <i class="own-word">"says {needed}"</i>
