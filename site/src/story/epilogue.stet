@@ -1,10 +1,10 @@
 // What came of it all: for the village, for each household, and for the surveyor.
 import ../rules/ending { Ending, honest_losers, loss, windfall }
 import ../rules/game { Game }
-import ../rules/giving { gifts, sacks_kept }
-import ../rules/harvest { sacks_grown, sacks_needed }
+import ../rules/giving { gifts }
 import ../rules/land { Boundary, Household }
-import ../rules/quarrel { Story, ruling_in }
+import ../rules/lot { Lot, has_had_help, lot }
+import ../rules/quarrel { Standing, Story, ruling_in }
 import ../rules/trust { trust, willing_trust }
 import ./narration { beds }
 
@@ -71,60 +71,40 @@ pub fn charity(game: Game) -> Text? {
 }
 
 pub fn fate(game: Game, household: Household) -> Text {
-  "{fortune(game, household)} {regard(household, is_friend(game, household))}"
-}
-
-fn fortune(game: Game, household: Household) -> Text {
-  if household == :nakht
-      and lot(game, :nakht) == :own_crop
-      and game.standing(:path) == :embittered {
-    return "keeps all four oxen, and talks mostly to them."
-  }
-
-  usual_fortune(household, lot(game, household))
-}
-
-// All but the last are fed.
-type Lot = own_crop | gave_all | helped | short
-
-fn lot(game: Game, household: Household) -> Lot {
-  (kept, needed) = (sacks_kept(game, household), sacks_needed(game, household))
-  if kept < needed { return :short }
-  if has_had_help(game, household) { return :helped }
-  if kept == needed and sacks_grown(game, household) > kept { :gave_all } else { :own_crop }
-}
-
-fn has_had_help(game: Game, household: Household) -> Bool {
-  sacks_kept(game, household) > sacks_grown(game, household)
+  opening = fortune(household, lot(game, household), game.standing(:path))
+  "{opening} {regard(household, is_friend(game, household))}"
 }
 
 fn is_friend(game: Game, household: Household) -> Bool { trust(game, household) >= willing_trust }
 
-table usual_fortune(household: Household, lot: Lot) -> Str {
-  :ipuy    | :own_crop => "fills his bin, and all three girls outgrow their sandals."
-  :ipuy    | :gave_all => "keeps just what three girls will eat, and parts with the rest."
-  :ipuy    | :helped   => "gets by on barley that he didn't grow, and keeps his hives."
-  :ipuy    | :short    => "sells the hives, and the eldest girl goes into service."
-  :nakht   | :own_crop => "keeps all four oxen, and is rehearsing a second proposal."
-  :nakht   | :gave_all => "issues every spare sack, and puts the oxen on marching rations."
-  :nakht   | :helped   => "is relieved by a column of sacks, and keeps all four oxen."
-  :nakht   | :short    => "leads two oxen to market, and walks home the long way."
-  :senet   | :own_crop => "has enough put by to string a second loom."
-  :senet   | :gave_all => "counts out exactly enough, and the second loom can wait."
-  :senet   | :helped   => "has enough, thanks to a gift, and is weaving one in return."
-  :senet   | :short    => "weaves by night now, with another woman's thread."
-  :userhat | :own_crop => "feeds all nine relations, and a tenth gets wind of it."
-  :userhat | :gave_all => "feeds nine relations, gives away the rest, and denies it."
-  :userhat | :helped   => "feeds all nine relations with help, which he enters as an offering."
-  :userhat | :short    => "grows thin, and so, for the first time, does the god."
-  :kawit   | :own_crop => "clears her debt, and the beer improves."
-  :kawit   | :gave_all => "feeds her five, and gives away what would have been beer."
-  :kawit   | :helped   => "feeds her five on barley that nobody will ask to have back."
-  :kawit   | :short    => "borrows again, against next year's mud."
-  :merit   | :own_crop => "brings in enough, and her boy plants a tamarisk."
-  :merit   | :gave_all => "has just enough left, and has found that she likes giving."
-  :merit   | :helped   => "is fed from another's bin, and keeps the ferry for her boy."
-  :merit   | :short    => "sells the ferry, and goes gleaning in the next village."
+// The cattle path's quarrel is over Nakht's proposal. If that has left him and Senet embittered, he
+// can't be said to be rehearsing another. No other line here speaks of a quarrel.
+table fortune(household: Household, lot: Lot, proposal: Standing) -> Str {
+  :ipuy    | :own_crop | _           => "fills his bin, and all three girls outgrow their sandals."
+  :ipuy    | :gave_all | _           => "keeps just what three girls will eat, and parts with the rest."
+  :ipuy    | :helped   | _           => "gets by on barley that he didn't grow, and keeps his hives."
+  :ipuy    | :short    | _           => "sells the hives, and the eldest girl goes into service."
+  :nakht   | :own_crop | :embittered => "keeps all four oxen, and talks mostly to them."
+  :nakht   | :own_crop | _           => "keeps all four oxen, and is rehearsing a second proposal."
+  :nakht   | :gave_all | _           => "issues every spare sack, and puts the oxen on marching rations."
+  :nakht   | :helped   | _           => "is relieved by a column of sacks, and keeps all four oxen."
+  :nakht   | :short    | _           => "leads two oxen to market, and walks home the long way."
+  :senet   | :own_crop | _           => "has enough put by to string a second loom."
+  :senet   | :gave_all | _           => "counts out exactly enough, and the second loom can wait."
+  :senet   | :helped   | _           => "has enough, thanks to a gift, and is weaving one in return."
+  :senet   | :short    | _           => "weaves by night now, with another woman's thread."
+  :userhat | :own_crop | _           => "feeds all nine relations, and a tenth gets wind of it."
+  :userhat | :gave_all | _           => "feeds nine relations, gives away the rest, and denies it."
+  :userhat | :helped   | _           => "feeds all nine relations with help, which he enters as an offering."
+  :userhat | :short    | _           => "grows thin, and so, for the first time, does the god."
+  :kawit   | :own_crop | _           => "clears her debt, and the beer improves."
+  :kawit   | :gave_all | _           => "feeds her five, and gives away what would have been beer."
+  :kawit   | :helped   | _           => "feeds her five on barley that nobody will ask to have back."
+  :kawit   | :short    | _           => "borrows again, against next year's mud."
+  :merit   | :own_crop | _           => "brings in enough, and her boy plants a tamarisk."
+  :merit   | :gave_all | _           => "has just enough left, and has found that she likes giving."
+  :merit   | :helped   | _           => "is fed from another's bin, and keeps the ferry for her boy."
+  :merit   | :short    | _           => "sells the ferry, and goes gleaning in the next village."
 }
 
 table regard(household: Household, is_friend: Bool) -> Str {

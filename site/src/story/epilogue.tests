@@ -1,5 +1,6 @@
 import ../rules/ending { ending }
 import ../rules/game { Move, replay }
+import ../rules/harvest { sacks_grown, sacks_needed }
 import ../rules/move_helpers { line_a_day, stakes, waits }
 import ../rules/village { Seed }
 
