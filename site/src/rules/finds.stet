@@ -22,8 +22,8 @@ pub table Specimen | edge: Edge | earliest: Int {
 // `along` is in tenths of the way from the north dike, and `depth` is in tenths of a knot.
 pub data Find { key specimen: Specimen, morning: Int, along: Int, depth: Int }
 
-// Every find of the season, in the order that they appear.
-pub fn season(seed: Seed, village: Village) -> List<Find> {
+// Every sign of the season, in the order that they come up.
+pub fn place_signs(seed: Seed, village: Village) -> List<Find> {
   claim every find in result { is_on_old_line(find, village) }
   claim is_whole_season(result)
 
@@ -74,7 +74,7 @@ pub spec fn has_no_repeats(finds: [Find]) -> Bool {
 }
 
 test "two signs of a boundary are far enough apart to fix it" (seed: Seed) {
-  finds = season(seed, Village(seed))
+  finds = place_signs(seed, Village(seed))
   expect finds.size == Specimen.all.size and finds[0].morning == 1
   for edge in 1..=5 {
     [early, late] = finds.filter(find => find.specimen.edge == edge) else panic("not a pair")

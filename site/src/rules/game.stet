@@ -6,7 +6,7 @@ part game/moves, game/refusals, game/play, game/replay
 part game/daybook, game/signs, game/measuring, game/secret_stories
 
 import random
-import ./finds { Find, Specimen, has_no_repeats, is_on_old_line, is_whole_season, season }
+import ./finds { Find, Specimen, has_no_repeats, is_on_old_line, is_whole_season, place_signs }
 import ./land { Boundary, Dike, Edge, Household, Side, bank_edge }
 import ./quarrel { Ruling, Standing, Story, standing_after }
 import ./survey { Survey }
@@ -30,7 +30,7 @@ pub type Game {
 }
   claim 0 <= @tasks_left <= tasks_a_morning
   // The truth is the seed's, however the game was come by.
-  claim identical(@village, Village(@seed)) and identical(@all_finds, season(@seed, @village))
+  claim identical(@village, Village(@seed)) and identical(@all_finds, place_signs(@seed, @village))
   claim @survey.bank() == @village.bank
   claim every find in @all_finds { is_on_old_line(find, @village) }
   claim is_whole_season(@all_finds)
@@ -62,5 +62,5 @@ pub fn Game.new(seed: Seed) -> Game {
   }
 
   village = Village(seed)
-  Game { seed, survey: Survey(village.bank), all_finds: season(seed, village), village }
+  Game { seed, survey: Survey(village.bank), all_finds: place_signs(seed, village), village }
 }

@@ -1,5 +1,5 @@
 // Whole seasons in any flood, against a plain account of the stakes, the sowing and the measuring.
-import ./finds { Specimen, season }
+import ./finds { Specimen, place_signs }
 import ./game { Game, Move, replay }
 import ./harvest { moisture, sacks_forecast, sacks_grown, sown_on }
 import ./land { Boundary, Dike, Household }
@@ -46,7 +46,7 @@ fn Model.record(edit self, game: Game, move: Move) {
   } else if move is :work(:dig(boundary)) {
     for who in [boundary.inland, boundary.riverward] { @last_dug[who] = game.morning }
   } else if move is :work(:measure(boundary)) {
-    for find in season(game.seed, game.village) {
+    for find in place_signs(game.seed, game.village) {
       if find.specimen.edge == boundary.edge and find.morning <= game.morning {
         @measured.add(find.specimen)
       }

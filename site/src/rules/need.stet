@@ -1,9 +1,9 @@
 // What the player may be told of the sacks that a household needs.
+import ./belief { believed_beds, expected_beds }
 import ./game { Game }
 import ./giving { sacks_kept }
 import ./harvest { sacks_eaten, sacks_forecast, sacks_needed }
 import ./land { Boundary, Household, bank_edge }
-import ./trust { believed_beds, expected_beds }
 
 pub type Need = unknown | own_word(Int) | known(Int)
 

@@ -1,6 +1,7 @@
-// What each household expects, and what it thinks of the surveyor.
+// What each household thinks of the surveyor.
+import ./belief { expected_beds }
 import ./game { Game }
-import ./land { Boundary, Dike, Edge, Household, Line, beds_between, farthest_bank }
+import ./land { Boundary, Household }
 import ./quarrel { ruling_in }
 
 // A household with this much trust will give up land when it's asked to.
@@ -77,29 +78,6 @@ fn stakes_moved(game: Game, household: Household) -> Int {
   game.daybook.count(
     entry => entry.event is :staked(boundary, _, _, true) and boundary.borders(household)
   )
-}
-
-// A household expects what it remembers, less what has been disproved and what it has given up.
-pub fn expected_beds(game: Game, household: Household) -> Int {
-  given_up = if game.has_agreed(household) { game.village.share_of_loss(household) } else { 0 }
-  believed_beds(game, household) - given_up
-}
-
-// The size of its old field, as a household now tells it.
-pub fn believed_beds(game: Game, household: Household) -> Int {
-  inland = believed_line(game, household, household.inland_edge)
-  riverward = believed_line(game, household, household.river_edge)
-  beds_between(inland, riverward)
-}
-
-fn believed_line(game: Game, household: Household, edge: Edge) -> Line {
-  claim every dike: Dike { 0 <= result.at(dike) <= farthest_bank }
-
-  is_proved =
-    household.boundaries().any(boundary => boundary.edge == edge and game.is_proved(boundary))
-  is_confessed = edge == household.river_edge and game.has_happened(:confessed(household))
-  if is_proved or is_confessed { return game.village.old_lines[edge] }
-  game.village.memory(household, edge)
 }
 
 // Merit only gains by sharing. A liar won't hear of it until caught, and then can hardly refuse.

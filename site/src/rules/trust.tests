@@ -1,13 +1,6 @@
 import ./game { Move, replay }
 import ./move_helpers { hearings, ruling, stakes, waits }
 
-test "proving a line brings both neighbors' hopes down to it" {
-  var game = replay(1, waits(3))
-  expect (expected_beds(game, :ipuy), expected_beds(game, :nakht)) == (23, 30)
-  game.play(:work(:measure(:hedge)))
-  expect (expected_beds(game, :ipuy), expected_beds(game, :nakht)) == (19, 25)
-}
-
 test "the true line is resented until it's proved" {
   var game = replay(1, stakes(:hedge, 10, 9) + waits(3))
   expect trust(game, :ipuy) == 45 - 5

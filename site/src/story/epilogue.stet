@@ -6,7 +6,7 @@ import ../rules/land { Boundary, Household }
 import ../rules/lot { Lot, has_had_help, lot }
 import ../rules/quarrel { Standing, Story, ruling_in }
 import ../rules/trust { trust, willing_trust }
-import ./narration { beds }
+import ./units { beds }
 
 pub table title(ending: Ending) -> Str {
   :unsown          => "The Year of Sedge"

@@ -1,12 +1,12 @@
 // Nebet's daybook. She painted birds on tomb walls for thirty years, and prefers them moving.
-import ../rules/finds { Find }
-import ../rules/game { Entry, Event, Game, Morning, last_morning }
+import ../rules/game { Entry, Game, Morning, last_morning }
 import ../rules/land { Boundary, Household }
 import ../rules/quarrel { Ruling }
 import ./families { family, family_after }
 import ./quarrels { gossip, telling }
 import ./relics
 import ./specimens { label }
+import ./units { beds, distance }
 
 const dawns: [Text; last_morning] = [
   "The water has gone, and taken every stake with it. I am Nebet. You carry the rope, and I draw"
@@ -126,9 +126,3 @@ fn judging(ruling: Ruling) -> Text {
 
   "You ruled against {loser} over {gossip(ruling.story.boundary).name}. {upshot}"
 }
-
-pub fn beds(count: Int) -> Text { count.with_noun("bed", "beds") }
-
-pub fn knots(tenths: Int) -> Text { "{tenths / 10}.{tenths % 10} knots" }
-
-pub fn distance(find: Find) -> Text { knots(find.depth) }

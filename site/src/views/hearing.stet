@@ -6,7 +6,8 @@ import ../rules/land { Household }
 import ../rules/trust { reasons, trust, willing_trust }
 import ../season
 import ../story/families { family, family_after }
-import ../story/narration { beds, speeches }
+import ../story/narration { speeches }
+import ../story/units { beds }
 import ./task_button { TaskButton }
 
 pub view Hearing() {

@@ -2,12 +2,13 @@
 import fields
 import extra/data_table { Column, column }
 import ../art/people { look }
+import ../rules/belief { expected_beds }
 import ../rules/game { Game }
 import ../rules/giving { gifts, received }
 import ../rules/harvest { seedbed }
 import ../rules/land { Household }
 import ../rules/need { Need, looks_short, sacks_shown, shown_need }
-import ../rules/trust { expected_beds, trust, willing_trust }
+import ../rules/trust { trust, willing_trust }
 import ../season
 
 pub data Account {
@@ -97,21 +98,25 @@ view Cell(row: Account, field: Str) {
       </span>
       <span class="points">{row.trust}</span>
     }
-    else => {
-      <span class.hungry={row.is_short}>
-        if row.beds == 0 and not season.now.is_over { "≈" }
-        if row.gift != 0 {
-          sign = if row.gift > 0 { "+" } else { "−" }
-          <span class="gift">"{row.sacks - row.gift} {sign} {row.gift.abs()} ="</span>
-          " "
-        }
-        "{row.sacks} / "
-        match row.need {
-          :unknown => "?"
-          :own_word(needed) => <i class="own-word">"says {needed}"</i>
-          :known(needed) => "{needed}"
-        }
-      </span>
-    }
+    "sacks" => <Harvest row={row}/>
+    // There are no other columns, but a match on text needs this.
+    else => {}
   }
+}
+
+view Harvest(row: Account) {
+  <span class.hungry={row.is_short}>
+    if row.beds == 0 and not season.now.is_over { "≈" }
+    if row.gift != 0 {
+      sign = if row.gift > 0 { "+" } else { "−" }
+      <span class="gift">"{row.sacks - row.gift} {sign} {row.gift.abs()} ="</span>
+      " "
+    }
+    "{row.sacks} / "
+    match row.need {
+      :unknown => "?"
+      :own_word(needed) => <i class="own-word">"says {needed}"</i>
+      :known(needed) => "{needed}"
+    }
+  </span>
 }

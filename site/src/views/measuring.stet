@@ -4,7 +4,7 @@ import ../rules/land { Boundary, Household }
 import ../rules/testimony { memory_error }
 import ../rules/village { fondest_memory }
 import ../season
-import ../story/narration { beds, knots }
+import ../story/units { beds, knots }
 import ./task_button { TaskButton }
 
 pub view Measuring() {

@@ -6,7 +6,7 @@ import ../rules/finds { Specimen }
 import ../rules/shelf { Plate, plates, plates_a_flood }
 import ../season
 import ../story/captions { caption, numerals }
-import ../story/narration { distance }
+import ../story/units { distance }
 
 pub view Plates() {
   live shelf = plates(season.now)

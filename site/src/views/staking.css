@@ -44,5 +44,5 @@
 .rope-end input { width: 100% }
 [role="alert"] { grid-column: 1 / -1; color: var(--ochre) }
 
-.prospects { display: grid; grid-template-columns: 1fr 1fr; gap: 0.5rem }
-.prospect { display: grid; padding-left: 0.5rem; border-left: 4px solid }
+.previews { display: grid; grid-template-columns: 1fr 1fr; gap: 0.5rem }
+.preview { display: grid; padding-left: 0.5rem; border-left: 4px solid }

@@ -1,12 +1,12 @@
 // Laying the rope along a boundary, and driving a stake at each end.
 import ../art/people { look }
 import ../rope
+import ../rules/belief { expected_beds }
 import ../rules/game { Game, Task }
-import ../rules/land { Boundary, Dike, Household, Line, beds_between }
-import ../rules/trust { expected_beds }
+import ../rules/land { Boundary, Dike, Household, Line }
 import ../season
-import ../story/narration { beds }
 import ../story/refusals { explain }
+import ../story/units { beds }
 import ./task_button { TaskButton }
 
 data Guide { key title: Text, line: Line }
@@ -37,8 +37,8 @@ pub view Staking() {
       }
     </div>
     for dike in Dike.all { <RopeEnd dike={dike}/> }
-    <div class="prospects">
-      for household in rope.boundary.neighbors() { <Prospect household={household}/> }
+    <div class="previews">
+      for household in rope.boundary.neighbors() { <PlotPreview household={household}/> }
     </div>
   </div>
 }
@@ -110,13 +110,13 @@ view RopeEnd(dike: Dike) {
 }
 
 // What a neighbor would get if both stakes went where the rope is.
-view Prospect(household: Household) {
+view PlotPreview(household: Household) {
   live game = season.now
 
   survey = @game.survey.with_line(rope.boundary, rope.line) else return
   hedging = if survey.has_plot(household) { "" } else { "about " }
 
-  <p class="prospect" style.border-color={look(household).color}>
+  <p class="preview" style.border-color={look(household).color}>
     <b>"{household.title}: {hedging}{beds(survey.likely_beds(household))}"</b>
     <small>
       if @game.has_heard(household) {

@@ -17,7 +17,7 @@ test "the rope shows what each neighbor would get, before a task is spent" {
   hear(tab, "Ipuy")
   take_rope(tab, "thorn hedge")
   tab.click("Ipuy's line")
-  expect tab.texts(css(".prospect > *"))
+  expect tab.texts(css(".preview > *"))
     == ["Ipuy: 23 beds", "expects 23", "Nakht: about 20 beds", "not yet heard"]
   expect tab.is_visible("3 tasks left") and tab.count(css(".stake")) == 0
 }
