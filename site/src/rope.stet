@@ -11,7 +11,8 @@ pub live line = @laid else season.now.survey.estimate(@boundary.edge)
 
 pub fn carry_to(chosen: Boundary) { (@boundary, @laid) = (chosen, none) }
 
-// A new village has another riverbank, whichever tab chose it.
+// A new village has another riverbank, whichever tab chose it. The same number chosen again leaves
+// the seed as it was, so NewFlood puts the rope back too.
 task start_at_the_hedge {
   restart on season.seed
 

@@ -1,6 +1,6 @@
 // How the story ends. It sees only the truth and the stakes, so nothing else can sway it.
 import ./ending_terms { gain, is_all_as_it_was, is_believed, is_earned, is_spread }
-import ./land { Boundary, Dike, Household }
+import ./land { Boundary, Household }
 import ./survey { Survey }
 import ./village { Village, shares_make_up_the_loss }
 

@@ -1,4 +1,4 @@
-import test_tabs { css, role, wait }
+import test_tabs { css, role }
 import ../page_helpers { hear, pass_mornings, start }
 
 with test_tabs

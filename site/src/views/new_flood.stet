@@ -13,6 +13,8 @@ pub view NewFlood(on.close) {
     if not season.begin(season.now, @seed else return) { return }
     desk.visit(:ipuy)
     desk.take_up_quarrel(:hedge)
+
+    // The rope goes back by itself when the seed changes, but this may be the same flood again.
     rope.carry_to(:hedge)
     on.close()
   }
