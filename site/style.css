@@ -67,6 +67,26 @@ button:where(:not(.primary, .plain, .ghost, .link, .danger, [role=tab], th *)) {
   &:hover:enabled { background: #f6e2ae }
 }
 
+/* A row of equal buttons, of which one is chosen: the households, the boundaries or the quarrels. */
+.choices { display: grid; grid-auto-flow: column; grid-auto-columns: minmax(0, 1fr) }
+
+.choices button {
+  display: grid;
+  gap: 0;
+  place-content: space-between center;
+  justify-items: center;
+  font-size: 0.92rem;
+  line-height: 1.15;
+  text-align: center;
+  border-bottom: 2px solid transparent;
+}
+
+.choices button:hover { background: var(--papyrus) }
+.choices [aria-pressed="true"] { background: var(--papyrus); border-color: var(--ochre) }
+
+/* What a villager says. The view gives the border the speaker's color. */
+blockquote { margin: 0; padding-left: 0.7rem; border-left: 4px solid; color: var(--ink) }
+
 /* Each sentence of the question before sealing stands apart. */
 dialog.confirm p { white-space: pre-line }
 

@@ -11,7 +11,7 @@ import ../story/units { beds }
 import ./task_button { TaskButton }
 
 pub view Hearing() {
-  <div class="doors" role="group" aria-label="Households">
+  <div class="choices doors" role="group" aria-label="Households">
     for household in Household.all {
       <button
         class="plain"

@@ -1,20 +1,5 @@
-.quarrels { display: grid; grid-template-columns: repeat(5, minmax(0, 1fr)); margin-bottom: 0.4rem }
-
-.quarrels button {
-  display: grid;
-  gap: 0;
-  place-content: space-between center;
-  justify-items: center;
-  padding: 0.2rem 0 0.1rem;
-  font-size: 0.92rem;
-  line-height: 1.15;
-  text-align: center;
-  white-space: normal;
-  border-bottom: 2px solid transparent;
-}
-
-.quarrels button:hover { background: var(--papyrus) }
-.quarrels [aria-pressed="true"] { background: var(--papyrus); border-color: var(--ochre) }
+.quarrels { margin-bottom: 0.4rem }
+.quarrels button { padding: 0.2rem 0 0.1rem }
 
 [data-standing] { font-style: italic; white-space: nowrap; color: var(--faded) }
 [data-standing="at_peace"] { font-weight: 700; color: var(--reed) }
@@ -26,7 +11,6 @@ header { display: flex; justify-content: space-between; align-items: baseline; g
 h3 { font-size: 1.15rem }
 h3::first-letter { text-transform: uppercase }
 .muted, blockquote { font-size: 0.93rem }
-blockquote { margin: 0; padding-left: 0.7rem; border-left: 4px solid; color: var(--ink) }
 
 .rulings { display: grid; grid-template-columns: 1fr 1fr; gap: 0.3rem 0.6rem; margin-top: 0.2rem }
 .rulings :global(button) { padding-inline: 0.2rem }

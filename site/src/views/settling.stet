@@ -13,7 +13,7 @@ import ../story/quarrels { gossip }
 import ./task_button { TaskButton }
 
 pub view Settling() {
-  <div class="quarrels" role="group" aria-label="Old quarrels">
+  <div class="choices quarrels" role="group" aria-label="Old quarrels">
     for boundary in Boundary.all { <QuarrelButton boundary={boundary}/> }
   </div>
   <Quarrel boundary={desk.quarrel} key={desk.quarrel}/>

@@ -1,22 +1,5 @@
 .staking { display: grid; gap: 0.55rem }
-
-.boundaries { display: grid; grid-template-columns: repeat(5, minmax(0, 1fr)) }
-
-.boundaries button {
-  display: grid;
-  gap: 0;
-  place-content: space-between center;
-  justify-items: center;
-  padding: 0.4rem 0.1rem 0.15rem;
-  font-size: 0.92rem;
-  line-height: 1.15;
-  text-align: center;
-  white-space: normal;
-  border-bottom: 2px solid transparent;
-}
-
-.boundaries button:hover { background: var(--papyrus) }
-.boundaries [aria-pressed="true"] { background: var(--papyrus); border-color: var(--ochre) }
+.boundaries button { padding: 0.4rem 0.1rem 0.15rem }
 
 .sides {
   display: flex;

@@ -15,7 +15,7 @@ pub view Staking() {
   live guides = known_lines(season.now, rope.boundary)
 
   <div class="staking">
-    <div class="boundaries" role="group" aria-label="Boundaries">
+    <div class="choices boundaries" role="group" aria-label="Boundaries">
       for boundary in Boundary.all { <BoundaryButton boundary={boundary}/> }
     </div>
     <div class="guides">
