@@ -6,7 +6,7 @@
 :root {
   --papyrus: #efe3c6;
   --sheet: #faf4e3;
-  --ink: #2f2216;
+  --ink: #2f2216; /* The same as in src/art/ink.stet. */
   --faded: #69553c;
   --rule: #cdb98e;
   --ochre: #9c3a24;
@@ -99,6 +99,8 @@ dialog :is(footer, .confirm-buttons) {
   box-shadow: 0 0.5rem 0 1rem var(--sheet);
 }
 
+/* A field that takes the focus has to scroll clear of those answers, which cover about 5rem with
+   their shadow and the dialog's padding. */
 dialog input { scroll-margin-bottom: 6rem }
 
 @media (prefers-reduced-motion: reduce) {

@@ -1,6 +1,15 @@
-/* The side columns grow with the browser's font, so the window that three columns need grows too.
-   That's why this sheet and the views' give each of its limits in both pixels and ems, which are
-   equal at font size 16. Joining them with max() would send every page test to Chromium. */
+/* The layout has three kinds of window, which the views' sheets ask about too:
+
+     narrow   under 1100 pixels wide, so there's no room for three columns
+     roomy    at least 1100 by 720, so the whole ledger can stay in view
+     low      at least 1100 wide but under 900 high, so the desk closes up
+
+   The side columns grow with the browser's font, so these limits grow too. That's why each is given
+   in both pixels and ems, which are equal at font size 16. Joining them with max() would send every
+   page test to Chromium.
+
+   Each sheet has to spell a query out, so change every copy together. A sheet styles only its own
+   view, a query can't read a variable, and the build doesn't expand @custom-media. */
 main {
   display: grid;
   grid-template:

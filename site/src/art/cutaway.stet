@@ -3,6 +3,7 @@ import ../rules/finds { Specimen }
 import ../rules/land { Edge, bank_edge }
 import ../rules/quarrel { Story }
 import ../rules/shelf { Plate }
+import ./ink { ink }
 import ./relics { RelicDrawing }
 import ./specimen { SpecimenDrawing }
 
@@ -42,7 +43,7 @@ pub view Cutaway(plate: Plate) {
 
   <svg viewBox="-90 -116 180 172" aria-hidden="true">
     <circle cy="-50" r="58" fill="#f1e5c4"/>
-    <g stroke="#2f2216" stroke-width="0.7" stroke-linecap="round" stroke-linejoin="round">
+    <g stroke={ink} stroke-width="0.7" stroke-linecap="round" stroke-linejoin="round">
       if plate.edge() == bank_edge { <Riverbed/> } else { <Soil edge={plate.edge()}/> }
       if plate is :relic(_, _) { <Pit/> }
     </g>

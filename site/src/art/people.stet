@@ -1,5 +1,6 @@
 // The villagers, in profile. Each stands on the origin, and is about 120 units tall.
 import ../rules/land { Household }
+import ./ink { ink }
 
 type Hair = shaven | cropped | long
 
@@ -29,13 +30,13 @@ pub view Portrait(who: Look, trust: Int = 50) {
 }
 
 pub view Villager(household: Household) {
-  <g stroke="#2f2216" stroke-width="0.8" stroke-linejoin="round"><Tool household={household}/></g>
+  <g stroke={ink} stroke-width="0.8" stroke-linejoin="round"><Tool household={household}/></g>
   <Figure who={look(household)} trust={50}/>
 }
 
 view Figure(who: Look, trust: Int) {
   <g
-    stroke="#2f2216"
+    stroke={ink}
     stroke-width="0.7"
     stroke-linejoin="round"
     stroke-linecap="round"

@@ -1,4 +1,5 @@
 // The plants. Each grows from the origin, and is about 100 units tall.
+import ./ink { ink }
 
 const leaf = "#8fb566"
 const dark_leaf = "#5f9150"
@@ -104,7 +105,7 @@ pub view Poppy() {
   }
   <g transform="translate(-10 -76) rotate(-8)">
     <path d="M0 0C-30-6-24-32-8-28Q0-35 8-28C24-32 30-6 0 0Z" fill="#c2361f"/>
-    <ellipse cy="-16" rx="8" ry="6" fill="#2f2216"/>
+    <ellipse cy="-16" rx="8" ry="6" fill={ink}/>
     <circle cy="-17" r="3.5" fill={leaf}/>
     <path d="M0 2C-16 2-24-8-23-18Q-10-18 0-10Q10-18 23-18C24-8 16 2 0 2Z" fill="#ea5a38"/>
     <path d="M0 1V-10M-3 0L-13-11M3 0L13-11" stroke-width="0.5"/>

@@ -1,5 +1,6 @@
 // The things that are dug up. Each has been stood on the origin, and is about 100 units tall.
 import ../rules/quarrel { Story }
+import ./ink { ink }
 import ./plants { Stem }
 
 const clay = "#d08a5a"
@@ -13,7 +14,7 @@ const hollow = "#4a3522"
 pub view RelicDrawing(story: Story) {
   <g
     data-relic={story}
-    stroke="#2f2216"
+    stroke={ink}
     stroke-width="0.8"
     stroke-linejoin="round"
     stroke-linecap="round"

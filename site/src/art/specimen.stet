@@ -1,12 +1,13 @@
 // One drawing of each specimen serves for both the map and its plate.
 import ../rules/finds { Specimen }
 import ./animals
+import ./ink { ink }
 import ./plants
 
 pub view SpecimenDrawing(specimen: Specimen) {
   <g
     data-specimen={specimen}
-    stroke="#2f2216"
+    stroke={ink}
     stroke-width="0.8"
     stroke-linejoin="round"
     stroke-linecap="round"

@@ -1,4 +1,5 @@
 // Where the households say that their fields ran.
+import ../art/ink { ink }
 import ../art/people { look }
 import ../desk
 import ../rules/finds { Find }
@@ -8,7 +9,6 @@ import ../season
 import ./evidence { halo_lift, halo_radius }
 import ./layout { along_x, band_path, depth_y, line_path }
 
-const ink: Literal = "#2f2216"
 const tag_width = 70
 const tag_height = 20
 const dash_spacing = 30

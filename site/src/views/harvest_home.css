@@ -13,6 +13,9 @@ h2 {
   font-weight: 400;
   text-align: center;
   outline: none;
+
+  /* This takes the focus, which scrolls it into view. In a narrow window the calendar sticks to the
+     top and covers about 2.5rem, so this leaves room for that and for the ending's own border. */
   scroll-margin-top: 5rem;
 }
 

@@ -51,6 +51,9 @@
   gap: 1.6rem;
   align-items: center;
   outline: none;
+
+  /* This takes the focus, which would scroll the dialog's 24 pixels of padding out of view. Any
+     margin that's larger keeps the plate at its top. */
   scroll-margin-top: 3rem;
 }
 
