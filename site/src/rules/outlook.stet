@@ -98,4 +98,8 @@ pub proof fn outlook_keeps_secrets(one: Game, other: Game, who: Household) {
   } by {
     needs_keep_secrets(one, other, household)
   }
+
+  // With the same harvests too, the same sacks would change hands.
+  prove every household: Household { sacks_grown(one, household) == sacks_grown(other, household) }
+  prove likely_gifts(one) == likely_gifts(other)
 }
