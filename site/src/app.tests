@@ -1,7 +1,29 @@
-import test_tabs { css, open_tab }
-import ./page_helpers { pass_mornings, put_save, save_of, stake, start }
+import test_tabs { css, open_tab, role }
+import ./page_helpers { pass_mornings, put_save, save_of, seal, stake, start, wade_out }
 
 with test_tabs
+
+test "the game in README.md runs as it's shown" {
+  set_time_limit(120s)
+  tab = start()
+  tab.click("Hear Ipuy")
+  expect tab.is_visible("Flood no. 1") and tab.is_visible("Remembers 23 beds.")
+  wade_out(tab)
+  expect tab.is_visible("The river has taken 18 beds.")
+  tab.click(role(:tab, "Stake"))
+  expect tab.attribute("Take the rope to the thorn hedge", "aria-pressed") == "true"
+  stake(tab, "thorn hedge", 8, 8)
+  expect tab.is_visible("0 tasks left")
+  pass_mornings(tab, 1)
+  stake(tab, "cattle path", 18, 17)
+  stake(tab, "flax edge", 27, 25)
+  pass_mornings(tab, 1)
+  stake(tab, "temple ditch", 36, 38)
+  stake(tab, "old channel", 48, 47)
+  seal(tab)
+  expect tab.texts(css(".ending h2")) == ["The Loss Divided"] and tab.count(css(".hungry")) == 0
+  expect tab.has_text(css(".reckoning"), "The river took 18 beds. The liar was Kawit.")
+}
 
 test "waiting turns the calendar, and a reload keeps the place" {
   tab = start()
