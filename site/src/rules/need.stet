@@ -1,8 +1,8 @@
 // What the player may be told of the sacks that a household needs.
 import ./belief { believed_beds, expected_beds }
 import ./game { Game }
-import ./giving { sacks_kept }
-import ./harvest { sacks_eaten, sacks_forecast, sacks_needed }
+import ./giving { gifts, net_gain, sacks_kept }
+import ./harvest { sacks_eaten, sacks_forecast, sacks_grown, sacks_needed }
 import ./land { Boundary, Household, bank_edge }
 
 pub type Need = unknown | own_word(Int) | known(Int)
@@ -37,6 +37,11 @@ fn is_field_proved(game: Game, household: Household) -> Bool {
 
 // The harvest that the ledger sets against a need.
 pub fn sacks_shown(game: Game, household: Household) -> Int {
+  // It's a guess only for a household that has no plot yet, and gifts count only once they're made.
+  claim if game.is_over or game.survey.has_plot(household) {
+    result == sacks_grown(game, household) + net_gain(gifts(game), household)
+  }
+
   if game.is_over { sacks_kept(game, household) } else { sacks_forecast(game, household) }
 }
 
